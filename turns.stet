@@ -3,6 +3,8 @@
 pub module
 
 import ./layout
+import ./planning
 
 pub type Phase = layout.Phase
 pub type SetupError = layout.SetupError
+pub type Plan = planning.Plan
