@@ -1,0 +1,60 @@
+// Keeps count of who is waiting in each queue.
+
+must only panic explicitly
+
+// Why a call was refused. A call that's refused changes nothing.
+pub type ReportError = unknown_queue(Text) | nobody_waiting(Text) | time_went_back
+
+ReportError is Shown {
+  fn text(self) -> Text {
+    match self {
+      :unknown_queue(name) => "no phase has the queue {name}"
+      :nobody_waiting(name) => "nobody is waiting in the queue {name}"
+      :time_went_back => "the time is earlier than that of the call before"
+    }
+  }
+}
+
+type Queue { waiting: Size = 0 }
+
+pub type Queues { by_name: Map<Text, Queue> }
+
+pub fn Queues.new(names: [Text]) -> Queues {
+  claim every name: Text {
+    result.waiting(name) == if names.has(name) { some(0) } else { none }
+  }
+
+  var by_name = Map<Text, Queue>()
+  for name in names { by_name[name] = Queue {} }
+  Queues { by_name }
+}
+
+// Returns none if there's no such queue.
+pub fn Queues.waiting(self, name: Str) -> Size? { @by_name.get(name)?.waiting }
+
+pub fn Queues.has_waiting(self, name: Str) -> Bool { @waiting(name) is some(count) and count > 0 }
+
+pub fn Queues.arrive(edit self, name: Str) fails ReportError {
+  claim fails == ((old self).waiting(name) is none)
+  claim if fails { identical(self, old self) } else { @differs_by(old self, name, 1) }
+
+  edit queue = @by_name.get(name) else fail :unknown_queue(name)
+  queue.waiting += 1
+}
+
+pub fn Queues.depart(edit self, name: Str) fails ReportError {
+  claim succeeds == (old self).has_waiting(name)
+  claim if fails { identical(self, old self) } else { @differs_by(old self, name, -1) }
+
+  edit queue = @by_name.get(name) else fail :unknown_queue(name)
+  if queue.waiting == 0 { fail :nobody_waiting(name) }
+  queue.waiting -= 1
+}
+
+// One queue's count has changed by this much, and no other has changed.
+pub spec fn Queues.differs_by(self, before: Queues, name: Str, change: Int) -> Bool {
+  before.waiting(name) is some(was)
+    and @waiting(name) is some(count)
+    and count == was + change
+    and every other: Text { other == name or @waiting(other) == before.waiting(other) }
+}
