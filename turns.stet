@@ -1,10 +1,166 @@
 // Adjusts the cycle and each phase's turn, for a server that loses time whenever it switches.
+//
+// Report each arrival and departure to a Controller, and call `advance` to learn what to do. It
+// never reads a clock: each call takes `now`, the time since the controller was made.
 
 pub module
 
-import ./layout
-import ./planning
+must only panic explicitly
+
+import ./layout { Layout, changeover_between }
+import ./planning { Load, fits, plan_for }
+import ./queues { Queues }
+import ./rotation { choose_next, lies_between }
 
 pub type Phase = layout.Phase
 pub type SetupError = layout.SetupError
 pub type Plan = planning.Plan
+pub type ReportError = queues.ReportError
+
+// What to do now. It stands until the time `until`, or until the next arrival or departure.
+pub data Advice { action: Action, until: Duration? }
+
+// A number here is a phase's position.
+pub type Action =
+  | wait         // Serve nobody, since a changeover is under way.
+  | start(Size)  // Start this phase's turn.
+  | keep(Size)   // Keep serving it, within its planned turn.
+  | rest(Size)   // Keep serving it, since nobody else is waiting.
+  | end(Ending)  // Stop serving, and begin the changeover.
+
+pub data Ending {
+  phase: Size,
+  // The phase that the changeover leads to.
+  next: Size,
+  // The phases that lose their turn because nobody is waiting there.
+  skipped: List<Size>,
+}
+
+type Stage = changeover(Duration) | turn
+
+pub type Controller {
+  layout: Layout,
+  // The plan for the current cycle.
+  pub readonly plan: Plan,
+  queues: Queues,
+  // The phase that's being served, or that the changeover leads to.
+  phase: Size,
+  stage: Stage,
+  stage_began: Duration,
+  latest_time: Duration,
+}
+  claim @phase < @layout.phases.size
+  claim fits(@plan, @layout)
+  claim 0s <= @stage_began <= @latest_time
+
+// No plan will be longer than longest_cycle. The controller can't know who was being served before
+// it was made, so it begins with the longest changeover that leads to the first phase.
+pub fn Controller.new(take phases: List<Phase>, longest_cycle: Duration) -> Controller
+    fails SetupError {
+  checked = Layout.new(phases, longest_cycle)
+  var opening = 0s
+  for from in 0..checked.phases.size {
+    opening = max(opening, changeover_between(checked.phases, from, 0))
+  }
+
+  Controller {
+    plan: plan_for(checked, List<Load>.filled(checked.phases.size, 0)),
+    queues: Queues.new(checked.phases.flat_map(phase => phase.queues)),
+    layout: checked,
+    phase: 0,
+    stage: :changeover(opening),
+    stage_began: 0s,
+    latest_time: 0s,
+  }
+}
+
+// The phase that's being served, or none during a changeover.
+pub fn Controller.serving(self) -> Size? {
+  if @stage is :turn { @phase } else { none }
+}
+
+// How many have arrived in a queue and not departed, or none if no phase has that queue.
+pub fn Controller.waiting(self, queue: Str) -> Size? { @queues.waiting(queue) }
+
+// Reports that someone has joined a queue.
+pub fn Controller.arrive(edit self, queue: Str, now: Duration) fails ReportError {
+  claim fails == (now < old @latest_time or (old self).waiting(queue) is none)
+  claim if fails { identical(self, old self) } else { @queues.differs_by(old @queues, queue, 1) }
+
+  if now < @latest_time { fail :time_went_back }
+  @queues.arrive(queue)
+  @latest_time = now
+}
+
+// Reports that someone has left a queue. It needn't be that queue's turn, since they may have given
+// up, or finished during the changeover.
+pub fn Controller.depart(edit self, queue: Str, now: Duration) fails ReportError {
+  claim fails == (now < old @latest_time or not (old @queues).has_waiting(queue))
+  claim if fails { identical(self, old self) } else { @queues.differs_by(old @queues, queue, -1) }
+
+  if now < @latest_time { fail :time_went_back }
+  @queues.depart(queue)
+  @latest_time = now
+}
+
+// Says what to do now, and takes it as done. Turns only start and end in this call, and are timed
+// from it, so calling it late never cuts a turn or a changeover short.
+pub fn Controller.advance(edit self, now: Duration) -> Advice fails ReportError {
+  claim fails == (now < old @latest_time)
+  claim if fails { identical(self, old self) }
+
+  if now < @latest_time { fail :time_went_back }
+  @latest_time = now
+  match @stage {
+    :changeover(length) => @advance_changeover(length)
+    :turn => @advance_turn()
+  }
+}
+
+fn Controller.advance_changeover(edit self, length: Duration) -> Advice {
+  if @elapsed() < length {
+    return Advice { action: :wait, until: @stage_began + length }
+  }
+
+  @stage = :turn
+  @stage_began = @latest_time
+  Advice { action: :start(@phase), until: @stage_began + @layout.phases[@phase].minimum }
+}
+
+fn Controller.advance_turn(edit self) -> Advice {
+  if not @is_wanted_elsewhere() { return Advice { action: :rest(@phase), until: none } }
+
+  planned = @plan.turns[@phase]
+  if @elapsed() < planned {
+    return Advice { action: :keep(@phase), until: @stage_began + planned }
+  }
+
+  @end_turn()
+}
+
+fn Controller.end_turn(edit self) -> Advice {
+  is_waiting = @layout.phases.map(phase => @has_waiting(phase))
+  choice = choose_next(is_waiting, @phase) else panic("a turn only ends if someone else is waiting")
+  ending = Ending { phase: @phase, next: choice.next, skipped: choice.skipped }
+  changeover = changeover_between(@layout.phases, @phase, choice.next)
+
+  @phase = choice.next
+  @stage = :changeover(changeover)
+  @stage_began = @latest_time
+  Advice { action: :end(ending), until: @stage_began + changeover }
+}
+
+fn Controller.elapsed(self) -> Duration { @latest_time - @stage_began }
+
+fn Controller.has_waiting(self, phase: Phase) -> Bool {
+  phase.queues.any(name => @queues.has_waiting(name))
+}
+
+// Whether someone is waiting whom the current phase can't serve. Switching for someone that it
+// shares with another phase would only lose time.
+fn Controller.is_wanted_elsewhere(self) -> Bool {
+  served = @layout.phases[@phase].queues
+  @layout.phases.any(
+    phase => phase.queues.any(name => @queues.has_waiting(name) and not served.has(name))
+  )
+}

@@ -1,0 +1,87 @@
+const east = Phase { queues: ["east"], minimum: 5s, changeover: 4s }
+const west = Phase { queues: ["west"], minimum: 5s, changeover: 4s }
+const north = Phase { queues: ["north"], minimum: 5s, changeover: 4s }
+
+// The first turn starts at 4s, with one waiting in each of these queues. With changeovers of 4s
+// and minimums of 5s, every turn is planned to last 7s.
+fn started(phases: List<Phase>, waiting: [Str]) -> Controller {
+  var controller = Controller.new(phases, 120s)
+  for queue in waiting { controller.arrive(queue, 0s) }
+  expect controller.advance(4s).action == :start(0)
+  controller
+}
+
+fn Controller.end_at(edit self, now: Duration) -> Ending {
+  :end(ending) = @advance(now).action else panic("the turn didn't end at {now}")
+  ending
+}
+
+test "a new controller first waits out the longest changeover into its first phase" {
+  slow = Phase { ..west, changeover_to: Map.of_pairs([(0, 9s)]) }
+  var controller = Controller.new([east, slow, north], 120s)
+  expect controller.advance(0s) == Advice { action: :wait, until: 9s }
+  expect controller.serving() is none
+  expect controller.advance(9s) == Advice { action: :start(0), until: 14s }
+  expect controller.serving() == 0
+}
+
+test "a busy turn runs as planned, and a changeover follows it" {
+  var bridge = started([east, west], ["east", "west"])
+  expect bridge.advance(11s - 1us) == Advice { action: :keep(0), until: 11s }
+  expect bridge.end_at(11s).next == 1
+  expect bridge.serving() is none
+  expect bridge.advance(15s - 1us) == Advice { action: :wait, until: 15s }
+  expect bridge.advance(15s).action == :start(1)
+}
+
+test "a late call cuts neither the changeover nor the next turn short" {
+  var bridge = started([east, west], ["east", "west"])
+  _ = bridge.end_at(1h)
+  expect bridge.advance(1h) == Advice { action: :wait, until: 1h + 4s }
+  expect bridge.advance(2h) == Advice { action: :start(1), until: 2h + 5s }
+  expect bridge.advance(2h + 4s).action == :keep(1)
+}
+
+test "the server rests where it is until someone else is waiting" {
+  var bridge = started([east, west], [])
+  expect bridge.advance(1h) == Advice { action: :rest(0), until: none }
+  bridge.arrive("west", 2h)
+  expect bridge.end_at(2h).next == 1
+}
+
+test "an empty phase is skipped, with the changeover for the switch that's really made" {
+  slow = Phase { ..east, changeover_to: Map.of_pairs([(2, 30s)]) }
+  var junction = started([slow, west, north], ["north"])
+  ending = junction.end_at(20s)
+  expect ending.next == 2 and ending.skipped == [1]
+
+  junction.arrive("west", 21s)
+  expect junction.advance(21s) == Advice { action: :wait, until: 50s }
+  expect junction.advance(50s).action == :start(2)
+}
+
+test "a shared queue is no reason to switch, but keeps its other phase from being skipped" {
+  both = Phase { ..west, queues: ["west", "east"] }
+  var junction = started([east, both, north], ["east"])
+  expect junction.advance(20s).action == :rest(0)
+  junction.arrive("north", 20s)
+  expect junction.end_at(20s).next == 1
+}
+
+test "a single phase is served for good" {
+  var machine = Controller.new([east], 60s)
+  machine.arrive("east", 0s)
+  expect machine.advance(0s).action == :start(0)
+  expect machine.advance(24h).action == :rest(0)
+}
+
+test "a refused call changes nothing, not even the time" {
+  var bridge = started([east, west], ["east"])
+  expect bridge.arrive("east", 3s) fails :time_went_back
+  expect bridge.depart("east", 3s) fails :time_went_back
+  expect bridge.advance(each(3s, -1s)) fails :time_went_back
+  expect bridge.arrive("south", 1h) fails :unknown_queue("south")
+  expect bridge.depart("west", 1h) fails :nobody_waiting("west")
+  expect bridge.waiting("east") == 1 and bridge.waiting("south") is none
+  expect bridge.advance(4s).action == :rest(0)
+}
