@@ -13,6 +13,8 @@ pub data Phase {
   changeover: Duration,
   // Replaces `changeover` when the next turn goes to one of these phases.
   changeover_to: Map<Int, Duration> = Map(),
+  // Its arrivals have thinned out once its queues are empty and nobody has come for this long.
+  gap: Duration = 0s,
 }
 
 // Why a list of phases was refused. An Int is the position of the phase at fault.
@@ -94,7 +96,8 @@ pub fn Layout.new(take phases: List<Phase>, longest_cycle: Duration) -> Layout f
 fn Phase.fault(self, at: Size, phase_count: Size) -> SetupError? {
   if @queues.is_empty() { return :no_queues(at) }
   if @minimum <= 0s { return :minimum_not_positive(at) }
-  if @changeover < 0s or @changeover_to.any((_, time) => time < 0s) { return :negative_time(at) }
+  if @changeover < 0s or @gap < 0s { return :negative_time(at) }
+  if @changeover_to.any((_, time) => time < 0s) { return :negative_time(at) }
   if @changeover_to.any((to, _) => to == at or not (0 <= to < phase_count)) {
     return :bad_changeover_target(at)
   }

@@ -30,6 +30,7 @@ test "a phase that makes no sense is refused by its position" {
   expect Layout.new([east, Phase { ..west, queues: [] }], 60s) fails :no_queues(1)
   expect Layout.new([east, Phase { ..west, minimum: 0s }], 60s) fails :minimum_not_positive(1)
   expect Layout.new([Phase { ..east, changeover: -1us }, west], 60s) fails :negative_time(0)
+  expect Layout.new([east, Phase { ..west, gap: -1us }], 60s) fails :negative_time(1)
 
   negative = Phase { ..east, changeover_to: Map.of_pairs([(1, -1s)]) }
   expect Layout.new([negative, west], 60s) fails :negative_time(0)

@@ -15,7 +15,7 @@ ReportError is Shown {
   }
 }
 
-type Queue { waiting: Size = 0 }
+type Queue { waiting: Size = 0, last_arrival: Duration? = none }
 
 pub type Queues { by_name: Map<Text, Queue> }
 
@@ -34,12 +34,18 @@ pub fn Queues.waiting(self, name: Str) -> Size? { @by_name.get(name)?.waiting }
 
 pub fn Queues.has_waiting(self, name: Str) -> Bool { @waiting(name) is some(count) and count > 0 }
 
-pub fn Queues.arrive(edit self, name: Str) fails ReportError {
+// When someone last joined any of these queues, or none if nobody ever has.
+pub fn Queues.last_arrival(self, names: [Text]) -> Duration? {
+  names.filter_map(name => @by_name.get(name)?.last_arrival).max()
+}
+
+pub fn Queues.arrive(edit self, name: Str, now: Duration) fails ReportError {
   claim fails == ((old self).waiting(name) is none)
   claim if fails { identical(self, old self) } else { @differs_by(old self, name, 1) }
 
   edit queue = @by_name.get(name) else fail :unknown_queue(name)
   queue.waiting += 1
+  queue.last_arrival = now
 }
 
 pub fn Queues.depart(edit self, name: Str) fails ReportError {

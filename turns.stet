@@ -28,8 +28,11 @@ pub type Action =
   | rest(Size)   // Keep serving it, since nobody else is waiting.
   | end(Ending)  // Stop serving, and begin the changeover.
 
+pub type Reason = thinned_out | out_of_time
+
 pub data Ending {
   phase: Size,
+  reason: Reason,
   // The phase that the changeover leads to.
   next: Size,
   // The phases that lose their turn because nobody is waiting there.
@@ -88,7 +91,7 @@ pub fn Controller.arrive(edit self, queue: Str, now: Duration) fails ReportError
   claim if fails { identical(self, old self) } else { @queues.differs_by(old @queues, queue, 1) }
 
   if now < @latest_time { fail :time_went_back }
-  @queues.arrive(queue)
+  @queues.arrive(queue, now)
   @latest_time = now
 }
 
@@ -131,17 +134,25 @@ fn Controller.advance_turn(edit self) -> Advice {
   if not @is_wanted_elsewhere() { return Advice { action: :rest(@phase), until: none } }
 
   planned = @plan.turns[@phase]
-  if @elapsed() < planned {
-    return Advice { action: :keep(@phase), until: @stage_began + planned }
-  }
+  thins_out = @thins_out_after()
+  if thins_out is some(length) and @elapsed() >= length { return @end_turn(:thinned_out) }
+  if @elapsed() >= planned { return @end_turn(:out_of_time) }
 
-  @end_turn()
+  Advice { action: :keep(@phase), until: @stage_began + min(planned, thins_out else planned) }
 }
 
-fn Controller.end_turn(edit self) -> Advice {
+// How long the turn is worth keeping if nobody else arrives, or none while it has someone to serve.
+fn Controller.thins_out_after(self) -> Duration? {
+  phase = @layout.phases[@phase]
+  if @has_waiting(phase) { return none }
+  last_arrival = @queues.last_arrival(phase.queues) else return phase.minimum
+  max(phase.minimum, last_arrival - @stage_began + phase.gap)
+}
+
+fn Controller.end_turn(edit self, reason: Reason) -> Advice {
   is_waiting = @layout.phases.map(phase => @has_waiting(phase))
   choice = choose_next(is_waiting, @phase) else panic("a turn only ends if someone else is waiting")
-  ending = Ending { phase: @phase, next: choice.next, skipped: choice.skipped }
+  ending = Ending { phase: @phase, reason, next: choice.next, skipped: choice.skipped }
   changeover = changeover_between(@layout.phases, @phase, choice.next)
 
   @phase = choice.next

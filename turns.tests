@@ -16,6 +16,12 @@ fn Controller.end_at(edit self, now: Duration) -> Ending {
   ending
 }
 
+// Someone goes straight through without waiting.
+fn Controller.pass(edit self, queue: Str, now: Duration) {
+  @arrive(queue, now)
+  @depart(queue, now)
+}
+
 test "a new controller first waits out the longest changeover into its first phase" {
   slow = Phase { ..west, changeover_to: Map.of_pairs([(0, 9s)]) }
   var controller = Controller.new([east, slow, north], 120s)
@@ -28,7 +34,7 @@ test "a new controller first waits out the longest changeover into its first pha
 test "a busy turn runs as planned, and a changeover follows it" {
   var bridge = started([east, west], ["east", "west"])
   expect bridge.advance(11s - 1us) == Advice { action: :keep(0), until: 11s }
-  expect bridge.end_at(11s).next == 1
+  expect bridge.end_at(11s).reason == :out_of_time
   expect bridge.serving() is none
   expect bridge.advance(15s - 1us) == Advice { action: :wait, until: 15s }
   expect bridge.advance(15s).action == :start(1)
@@ -84,4 +90,32 @@ test "a refused call changes nothing, not even the time" {
   expect bridge.depart("west", 1h) fails :nobody_waiting("west")
   expect bridge.waiting("east") == 1 and bridge.waiting("south") is none
   expect bridge.advance(4s).action == :rest(0)
+}
+
+test "a turn that runs out of work ends early, but not before its minimum" {
+  var bridge = started([east, west], ["east", "west"])
+  bridge.depart("east", 5s)
+  expect bridge.advance(9s - 1us) == Advice { action: :keep(0), until: 9s }
+  expect bridge.end_at(9s).reason == :thinned_out
+}
+
+test "each arrival holds an empty turn open for the gap" {
+  var bridge = started([Phase { ..east, gap: 2s }, west], ["west"])
+  bridge.pass("east", 8s)
+  expect bridge.advance(8s) == Advice { action: :keep(0), until: 10s }
+  bridge.pass("east", 8.5s)
+  expect bridge.advance(10s) == Advice { action: :keep(0), until: 10.5s }
+  expect bridge.end_at(10.5s).reason == :thinned_out
+}
+
+test "steady arrivals can't hold a turn past its time" {
+  var bridge = started([Phase { ..east, gap: 1h }, west], ["west"])
+  bridge.pass("east", 10s)
+  expect bridge.advance(10s) == Advice { action: :keep(0), until: 11s }
+  expect bridge.end_at(11s).reason == :out_of_time
+}
+
+test "a turn hasn't thinned out while any of its queues has someone waiting" {
+  var junction = started([Phase { ..east, queues: ["east", "north"] }, west], ["north", "west"])
+  expect junction.advance(10s) == Advice { action: :keep(0), until: 11s }
 }
