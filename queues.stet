@@ -1,6 +1,8 @@
-// Keeps count of who is waiting in each queue.
+// Keeps count of who is waiting in each queue, and of how busy it is during a turn.
 
 must only panic explicitly
+
+import ./usage { time_to_clear }
 
 // Why a call was refused. A call that's refused changes nothing.
 pub type ReportError = unknown_queue(Text) | nobody_waiting(Text) | time_went_back
@@ -15,7 +17,25 @@ ReportError is Shown {
   }
 }
 
-type Queue { waiting: Size = 0, last_arrival: Duration? = none }
+type Queue { waiting: Size = 0, last_arrival: Duration? = none, meter: Meter = Meter {} }
+
+// What a queue has done since its latest turn started.
+type Meter {
+  departed: Size = 0,
+  // How long it has had someone waiting, as of `read_at`.
+  busy: Duration = 0s,
+  read_at: Duration = 0s,
+}
+
+fn Queue.busy_by(self, now: Duration) -> Duration {
+  if @waiting > 0 { @meter.busy + (now - @meter.read_at) } else { @meter.busy }
+}
+
+// This has to come before any change to `waiting`.
+fn Queue.run_meter(edit self, now: Duration) {
+  @meter.busy = @busy_by(now)
+  @meter.read_at = now
+}
 
 pub type Queues { by_name: Map<Text, Queue> }
 
@@ -44,17 +64,45 @@ pub fn Queues.arrive(edit self, name: Str, now: Duration) fails ReportError {
   claim if fails { identical(self, old self) } else { @differs_by(old self, name, 1) }
 
   edit queue = @by_name.get(name) else fail :unknown_queue(name)
+  queue.run_meter(now)
   queue.waiting += 1
   queue.last_arrival = now
 }
 
-pub fn Queues.depart(edit self, name: Str) fails ReportError {
+pub fn Queues.depart(edit self, name: Str, now: Duration) fails ReportError {
   claim succeeds == (old self).has_waiting(name)
   claim if fails { identical(self, old self) } else { @differs_by(old self, name, -1) }
 
   edit queue = @by_name.get(name) else fail :unknown_queue(name)
   if queue.waiting == 0 { fail :nobody_waiting(name) }
+  queue.run_meter(now)
   queue.waiting -= 1
+  queue.meter.departed += 1
+}
+
+pub fn Queues.start_measuring(edit self, names: [Text], now: Duration) {
+  claim every name: Text { @waiting(name) == (old self).waiting(name) }
+
+  for name in names {
+    edit queue = @by_name.get(name) else panic("every phase's queues are known")
+    queue.meter = Meter { read_at: now }
+  }
+}
+
+// Returns the time that these queues have used since `start_measuring`, and the time they needed.
+// They're served side by side, so each is that of the busiest, and not their sum.
+pub fn Queues.measure(self, names: [Text], now: Duration) -> (Duration, Duration) {
+  claim 0s <= result.0 and 0s <= result.1
+
+  var used = 0s, needed = 0s
+  for name in names {
+    queue = @by_name.get(name) else panic("every phase's queues are known")
+    busy = queue.busy_by(now)
+    used = max(used, busy)
+    needed = max(needed, time_to_clear(busy, queue.meter.departed, queue.waiting))
+  }
+
+  (used, needed)
 }
 
 // One queue's count has changed by this much, and no other has changed.

@@ -3,7 +3,7 @@ test "each queue counts its own arrivals and departures" {
   queues.arrive("east", 0s)
   queues.arrive("east", 0s)
   queues.arrive("west", 0s)
-  queues.depart("west")
+  queues.depart("west", 0s)
   expect queues.waiting("east") == 2 and queues.has_waiting("east")
   expect queues.waiting("west") == 0 and not queues.has_waiting("west")
 }
@@ -12,8 +12,8 @@ test "an unknown queue, or a departure from an empty one, is refused" {
   var queues = Queues.new(["east"])
   expect queues.waiting("north") is none
   expect queues.arrive("north", 0s) fails :unknown_queue("north")
-  expect queues.depart("north") fails :unknown_queue("north")
-  expect queues.depart("east") fails :nobody_waiting("east")
+  expect queues.depart("north", 0s) fails :unknown_queue("north")
+  expect queues.depart("east", 0s) fails :nobody_waiting("east")
 }
 
 test "the last arrival is the latest among the queues that are asked about" {
@@ -23,4 +23,18 @@ test "the last arrival is the latest among the queues that are asked about" {
   expect queues.last_arrival(["east", "west"]) == 2s
   expect queues.last_arrival(["west", "north"]) == 1s
   expect queues.last_arrival(["north"]) is none
+}
+
+test "only the time with someone waiting since the turn started is measured" {
+  var queues = Queues.new(["east", "west"])
+  queues.arrive("east", 0s)
+  queues.start_measuring(["east", "west"], 10s)
+  queues.depart("east", 12s)
+  queues.arrive("east", 15s)
+  queues.depart("east", 17s)
+  expect queues.measure(["east", "west"], 20s) == (4s, 4s)
+
+  for _ in 0..3 { queues.arrive("west", 20s) }
+  queues.depart("west", 23s)
+  expect queues.measure(["east", "west"], 23s) == (4s, 9s)
 }

@@ -11,11 +11,13 @@ import ./layout { Layout, changeover_between }
 import ./planning { Load, fits, plan_for }
 import ./queues { Queues }
 import ./rotation { choose_next, lies_between }
+import ./usage
 
 pub type Phase = layout.Phase
 pub type SetupError = layout.SetupError
 pub type Plan = planning.Plan
 pub type ReportError = queues.ReportError
+pub type Usage = usage.Usage
 
 // What to do now. It stands until the time `until`, or until the next arrival or departure.
 pub data Advice { action: Action, until: Duration? }
@@ -33,6 +35,7 @@ pub type Reason = thinned_out | out_of_time
 pub data Ending {
   phase: Size,
   reason: Reason,
+  usage: Usage,
   // The phase that the changeover leads to.
   next: Size,
   // The phases that lose their turn because nobody is waiting there.
@@ -102,7 +105,7 @@ pub fn Controller.depart(edit self, queue: Str, now: Duration) fails ReportError
   claim if fails { identical(self, old self) } else { @queues.differs_by(old @queues, queue, -1) }
 
   if now < @latest_time { fail :time_went_back }
-  @queues.depart(queue)
+  @queues.depart(queue, now)
   @latest_time = now
 }
 
@@ -125,6 +128,7 @@ fn Controller.advance_changeover(edit self, length: Duration) -> Advice {
     return Advice { action: :wait, until: @stage_began + length }
   }
 
+  @queues.start_measuring(@layout.phases[@phase].queues, @latest_time)
   @stage = :turn
   @stage_began = @latest_time
   Advice { action: :start(@phase), until: @stage_began + @layout.phases[@phase].minimum }
@@ -152,13 +156,25 @@ fn Controller.thins_out_after(self) -> Duration? {
 fn Controller.end_turn(edit self, reason: Reason) -> Advice {
   is_waiting = @layout.phases.map(phase => @has_waiting(phase))
   choice = choose_next(is_waiting, @phase) else panic("a turn only ends if someone else is waiting")
-  ending = Ending { phase: @phase, reason, next: choice.next, skipped: choice.skipped }
+  ending = Ending {
+    phase: @phase,
+    reason,
+    usage: @measure_turn(),
+    next: choice.next,
+    skipped: choice.skipped,
+  }
+
   changeover = changeover_between(@layout.phases, @phase, choice.next)
 
   @phase = choice.next
   @stage = :changeover(changeover)
   @stage_began = @latest_time
   Advice { action: :end(ending), until: @stage_began + changeover }
+}
+
+fn Controller.measure_turn(self) -> Usage {
+  (used, needed) = @queues.measure(@layout.phases[@phase].queues, @latest_time)
+  Usage { planned: @plan.turns[@phase], length: @elapsed(), used, needed }
 }
 
 fn Controller.elapsed(self) -> Duration { @latest_time - @stage_began }

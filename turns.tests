@@ -119,3 +119,14 @@ test "a turn hasn't thinned out while any of its queues has someone waiting" {
   var junction = started([Phase { ..east, queues: ["east", "north"] }, west], ["north", "west"])
   expect junction.advance(10s) == Advice { action: :keep(0), until: 11s }
 }
+
+test "the end of a turn says how fully it was used" {
+  var bridge = started([east, west], ["east", "west", "west", "west"])
+  bridge.depart("east", 6s)
+  expect bridge.end_at(9s).usage == Usage { planned: 7s, length: 5s, used: 2s, needed: 2s }
+
+  expect bridge.advance(13s).action == :start(1)
+  bridge.arrive("east", 13s)
+  bridge.depart("west", 20s)
+  expect bridge.end_at(22s).usage == Usage { planned: 7s, length: 9s, used: 9s, needed: 27s }
+}

@@ -1,0 +1,25 @@
+// Measures how fully a turn was used.
+
+must only panic explicitly
+
+pub data Usage {
+  planned: Duration,
+  // How long the turn really lasted.
+  length: Duration,
+  // How much of that its busiest queue had someone waiting.
+  used: Duration,
+  // How long it would have taken to clear every queue, at the pace that each was served. It's more
+  // than `used` if anyone was left behind.
+  needed: Duration,
+}
+
+// How much of its planned time the turn needed. It's above 1 if the plan was too short.
+pub fn Usage.saturation(self) -> F64 { @needed.float_seconds() / @planned.float_seconds() }
+
+// If nobody departed, each of those who are left needs at least as long as the first has had.
+pub fn time_to_clear(busy: Duration, departed: Size, left: Size) -> Duration {
+  if departed == 0 { return busy * max(left, 1) }
+
+  // Like all arithmetic on Durations, this stops at the longest one.
+  busy + (busy.micros().mul_div(left, departed, :floor) else Int.max_value()) * 1us
+}
