@@ -7,8 +7,9 @@ pub module
 
 must only panic explicitly
 
+import ./history { History }
 import ./layout { Layout, changeover_between }
-import ./planning { Load, fits, plan_for }
+import ./planning { fits, full_load, plan_for }
 import ./queues { Queues }
 import ./rotation { choose_next, lies_between }
 import ./usage
@@ -49,13 +50,14 @@ pub type Controller {
   // The plan for the current cycle.
   pub readonly plan: Plan,
   queues: Queues,
+  histories: List<History>,
   // The phase that's being served, or that the changeover leads to.
   phase: Size,
   stage: Stage,
   stage_began: Duration,
   latest_time: Duration,
 }
-  claim @phase < @layout.phases.size
+  claim @phase < @layout.phases.size and @histories.size == @layout.phases.size
   claim fits(@plan, @layout)
   claim 0s <= @stage_began <= @latest_time
 
@@ -69,8 +71,10 @@ pub fn Controller.new(take phases: List<Phase>, longest_cycle: Duration) -> Cont
     opening = max(opening, changeover_between(checked.phases, from, 0))
   }
 
+  histories = List.filled(checked.phases.size, History {})
   Controller {
-    plan: plan_for(checked, List<Load>.filled(checked.phases.size, 0)),
+    plan: plan_for(checked, histories.map(history => history.load)),
+    histories,
     queues: Queues.new(checked.phases.flat_map(phase => phase.queues)),
     layout: checked,
     phase: 0,
@@ -87,6 +91,12 @@ pub fn Controller.serving(self) -> Size? {
 
 // How many have arrived in a queue and not departed, or none if no phase has that queue.
 pub fn Controller.waiting(self, queue: Str) -> Size? { @queues.waiting(queue) }
+
+// The share of all time, from 0 to 1, that a phase's work has lately needed, or none if there's no
+// such phase. A total near 1 or above means that the server can't keep up.
+pub fn Controller.load(self, phase: Int) -> F64? {
+  F64(try @histories.get(phase)?.load) / F64(full_load)
+}
 
 // Reports that someone has joined a queue.
 pub fn Controller.arrive(edit self, queue: Str, now: Duration) fails ReportError {
@@ -165,6 +175,14 @@ fn Controller.end_turn(edit self, reason: Reason) -> Advice {
   }
 
   changeover = changeover_between(@layout.phases, @phase, choice.next)
+
+  @histories[@phase].record(ending.usage.needed, @plan.cycle, @latest_time)
+  for phase in choice.skipped { @histories[phase].record(0s, @plan.cycle, @latest_time) }
+
+  // Going back around the list begins a new cycle.
+  if choice.next < @phase {
+    @plan = plan_for(@layout, @histories.map(history => history.load))
+  }
 
   @phase = choice.next
   @stage = :changeover(changeover)

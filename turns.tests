@@ -130,3 +130,32 @@ test "the end of a turn says how fully it was used" {
   bridge.depart("west", 20s)
   expect bridge.end_at(22s).usage == Usage { planned: 7s, length: 9s, used: 9s, needed: 27s }
 }
+
+test "the plan changes between cycles, in favor of the phase that ran out of time" {
+  var bridge = started([east, west], ["east", "east", "west"])
+  bridge.depart("east", 11s)
+  _ = bridge.end_at(11s)
+  expect bridge.plan.turns == [7s, 7s]
+
+  // It needed all of the first 11s, which are averaged with three idle cycles of 22s.
+  expect bridge.load(0) == 0.142857 and bridge.load(1) == 0.0 and bridge.load(2) is none
+
+  expect bridge.advance(15s).action == :start(1)
+  bridge.depart("west", 15s)
+  _ = bridge.end_at(20s)
+  expect bridge.plan.cycle.ms() == 25_666
+  expect bridge.plan.turns.map(turn => turn.ms()) == [12_666, 5_000]
+}
+
+test "a phase's load fades while it's being skipped" {
+  var junction = started([east, west, north], ["east", "west"])
+  junction.depart("east", 9s)
+  _ = junction.end_at(9s)
+  before = junction.histories[0].load
+  expect junction.advance(13s).action == :start(1)
+  junction.arrive("north", 13s)
+  _ = junction.end_at(1m)
+  expect junction.advance(2m).action == :start(2)
+  expect junction.end_at(3m).skipped == [0]
+  expect 0 < junction.histories[0].load < before / 2
+}

@@ -1,0 +1,36 @@
+// What's remembered of a phase's past turns.
+
+must only panic explicitly
+
+import ./planning { Load, full_load }
+
+// A load is averaged over about this many cycles, so that one odd turn doesn't upset the plan.
+const cycles_remembered = 3
+
+pub data History {
+  load: Load = 0,
+  // When its latest turn ended, or was skipped.
+  updated_at: Duration = 0s,
+}
+
+// Notes a turn that has just ended. One that's skipped needed no time.
+pub fn History.record(edit self, needed: Duration, cycle: Duration, now: Duration) {
+  require needed >= 0s and cycle > 0s
+
+  if now < @updated_at { panic("time doesn't go back") }
+  @load = updated_load(@load, needed, now - @updated_at, cycle)
+  @updated_at = now
+}
+
+// Folds in the work that built up over `period`, which counts in proportion to its length. The work
+// is capped at the period, so that one huge backlog can't squeeze the other phases for long.
+fn updated_load(load: Load, needed: Duration, period: Duration, cycle: Duration) -> Load {
+  require needed >= 0s and period >= 0s and cycle > 0s
+
+  claim if needed == 0s { result <= load }
+  claim if needed >= period { result >= load }
+
+  memory = i128(cycle.micros()) * cycles_remembered
+  work = i128(min(needed, period).micros())
+  Int((memory * load + work * full_load) / (memory + period.micros()))
+}

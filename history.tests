@@ -1,0 +1,16 @@
+test "one cycle moves the load a quarter of the way" {
+  expect updated_load(200_000, 36s, 60s, 60s) == 300_000
+  expect updated_load(200_000, 0s, 60s, 60s) == 150_000
+}
+
+test "a steady load is left as it is" {
+  expect updated_load(250_000, 15s, 60s, each(20s, 60s, 1h)) == 250_000
+}
+
+test "a long quiet spell outweighs what came before" {
+  expect updated_load(full_load, 0s, 10h, 60s) < full_load / 100
+}
+
+test "a huge backlog counts as no more than full load" {
+  expect updated_load(0, 1000h, 60s, 60s) == full_load / 4
+}
