@@ -14,3 +14,10 @@ test "a long quiet spell outweighs what came before" {
 test "a huge backlog counts as no more than full load" {
   expect updated_load(0, 1000h, 60s, 60s) == full_load / 4
 }
+
+test "spare time is what the others left over, less what they've spent" {
+  histories = [5s, 4s, -6s].map(unused => History { unused })
+  expect spare_time(histories, 0) == 0s
+  expect spare_time(histories, 1) == 0s
+  expect spare_time(histories, 2) == 9s
+}

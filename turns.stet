@@ -7,12 +7,12 @@ pub module
 
 must only panic explicitly
 
-import ./history { History }
+import ./history { History, spare_time }
 import ./layout { Layout, changeover_between }
 import ./planning { fits, full_load, plan_for }
 import ./queues { Queues }
 import ./rotation { choose_next, lies_between }
-import ./usage
+import ./usage { skipped_turn }
 
 pub type Phase = layout.Phase
 pub type SetupError = layout.SetupError
@@ -25,11 +25,12 @@ pub data Advice { action: Action, until: Duration? }
 
 // A number here is a phase's position.
 pub type Action =
-  | wait         // Serve nobody, since a changeover is under way.
-  | start(Size)  // Start this phase's turn.
-  | keep(Size)   // Keep serving it, within its planned turn.
-  | rest(Size)   // Keep serving it, since nobody else is waiting.
-  | end(Ending)  // Stop serving, and begin the changeover.
+  | wait          // Serve nobody, since a changeover is under way.
+  | start(Size)   // Start this phase's turn.
+  | keep(Size)    // Keep serving it, within its planned turn.
+  | extend(Size)  // Keep serving it past that, on time that the others left unused.
+  | rest(Size)    // Keep serving it, since nobody else is waiting.
+  | end(Ending)   // Stop serving, and begin the changeover.
 
 pub type Reason = thinned_out | out_of_time
 
@@ -148,11 +149,18 @@ fn Controller.advance_turn(edit self) -> Advice {
   if not @is_wanted_elsewhere() { return Advice { action: :rest(@phase), until: none } }
 
   planned = @plan.turns[@phase]
+  longest = min(planned + spare_time(@histories, @phase), @plan.cycle)
   thins_out = @thins_out_after()
   if thins_out is some(length) and @elapsed() >= length { return @end_turn(:thinned_out) }
-  if @elapsed() >= planned { return @end_turn(:out_of_time) }
+  if @elapsed() >= longest { return @end_turn(:out_of_time) }
 
-  Advice { action: :keep(@phase), until: @stage_began + min(planned, thins_out else planned) }
+  (action, limit) = if @elapsed() < planned {
+    (Action.keep(@phase), planned)
+  } else {
+    (Action.extend(@phase), longest)
+  }
+
+  Advice { action, until: @stage_began + min(limit, thins_out else limit) }
 }
 
 // How long the turn is worth keeping if nobody else arrives, or none while it has someone to serve.
@@ -176,8 +184,10 @@ fn Controller.end_turn(edit self, reason: Reason) -> Advice {
 
   changeover = changeover_between(@layout.phases, @phase, choice.next)
 
-  @histories[@phase].record(ending.usage.needed, @plan.cycle, @latest_time)
-  for phase in choice.skipped { @histories[phase].record(0s, @plan.cycle, @latest_time) }
+  @histories[@phase].record(ending.usage, @plan.cycle, @latest_time)
+  for phase in choice.skipped {
+    @histories[phase].record(skipped_turn(@plan.turns[phase]), @plan.cycle, @latest_time)
+  }
 
   // Going back around the list begins a new cycle.
   if choice.next < @phase {

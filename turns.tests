@@ -159,3 +159,24 @@ test "a phase's load fades while it's being skipped" {
   expect junction.end_at(3m).skipped == [0]
   expect 0 < junction.histories[0].load < before / 2
 }
+
+test "a busy turn is extended by the time that the others left unused, once" {
+  var junction = started([east, west, north], ["west", "north"])
+  expect junction.end_at(9s).reason == :thinned_out
+  expect junction.advance(13s).action == :start(1)
+  expect junction.advance(19s) == Advice { action: :keep(1), until: 20s }
+  expect junction.advance(20s) == Advice { action: :extend(1), until: 22s }
+  expect junction.end_at(22s).reason == :out_of_time
+
+  expect junction.advance(26s).action == :start(2)
+  expect junction.end_at(33s).reason == :out_of_time
+}
+
+test "a skipped turn's time can be spent too, until the arrivals thin out" {
+  var junction = started([east, west, north], ["east", "north"])
+  expect junction.end_at(11s).skipped == [1]
+  expect junction.advance(15s).action == :start(2)
+  expect junction.advance(22s) == Advice { action: :extend(2), until: 29s }
+  junction.depart("north", 25s)
+  expect junction.end_at(25s).reason == :thinned_out
+}

@@ -13,6 +13,10 @@ pub data Usage {
   needed: Duration,
 }
 
+pub fn skipped_turn(planned: Duration) -> Usage {
+  Usage { planned, length: 0s, used: 0s, needed: 0s }
+}
+
 // How much of its planned time the turn needed. It's above 1 if the plan was too short.
 pub fn Usage.saturation(self) -> F64 { @needed.float_seconds() / @planned.float_seconds() }
 
