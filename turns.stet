@@ -5,6 +5,8 @@
 
 pub module
 
+part rules
+
 must only panic explicitly
 
 import ./history { History, spare_time }
@@ -61,11 +63,18 @@ pub type Controller {
   claim @phase < @layout.phases.size and @histories.size == @layout.phases.size
   claim fits(@plan, @layout)
   claim 0s <= @stage_began <= @latest_time
+  claim every pub method { identical(@layout, old @layout) }
+  claim every pub method except [advance] { is_same_stage(old self, self) }
 
 // No plan will be longer than longest_cycle. The controller can't know who was being served before
 // it was made, so it begins with the longest changeover that leads to the first phase.
 pub fn Controller.new(take phases: List<Phase>, longest_cycle: Duration) -> Controller
     fails SetupError {
+  claim if succeeds { identical(result.layout.phases, old phases) }
+  claim if succeeds {
+    result.layout.longest_cycle == longest_cycle and is_fresh(result)
+  }
+
   checked = Layout.new(phases, longest_cycle)
   var opening = 0s
   for from in 0..checked.phases.size {
@@ -87,6 +96,11 @@ pub fn Controller.new(take phases: List<Phase>, longest_cycle: Duration) -> Cont
 
 // The phase that's being served, or none during a changeover.
 pub fn Controller.serving(self) -> Size? {
+  claim result == match @stage {
+    :turn => some(@phase)
+    :changeover(_) => none
+  }
+
   if @stage is :turn { @phase } else { none }
 }
 
@@ -125,6 +139,8 @@ pub fn Controller.depart(edit self, queue: Str, now: Duration) fails ReportError
 pub fn Controller.advance(edit self, now: Duration) -> Advice fails ReportError {
   claim fails == (now < old @latest_time)
   claim if fails { identical(self, old self) }
+  claim every queue: Text { @waiting(queue) == (old self).waiting(queue) }
+  claim if succeeds { follows_the_rules(old self, now, result.action, self) }
 
   if now < @latest_time { fail :time_went_back }
   @latest_time = now
@@ -146,6 +162,11 @@ fn Controller.advance_changeover(edit self, length: Duration) -> Advice {
 }
 
 fn Controller.advance_turn(edit self) -> Advice {
+  proved require @stage is :turn
+
+  claim follows_the_rules(old self, old @latest_time, result.action, self)
+  claim identical(@queues, old @queues) and identical(@layout, old @layout)
+
   if not @is_wanted_elsewhere() { return Advice { action: :rest(@phase), until: none } }
 
   planned = @plan.turns[@phase]
@@ -172,6 +193,9 @@ fn Controller.thins_out_after(self) -> Duration? {
 }
 
 fn Controller.end_turn(edit self, reason: Reason) -> Advice {
+  claim result.action is :end(ending) and hands_over(old self, old @latest_time, ending, self)
+  claim identical(@queues, old @queues) and identical(@layout, old @layout)
+
   is_waiting = @layout.phases.map(phase => @has_waiting(phase))
   choice = choose_next(is_waiting, @phase) else panic("a turn only ends if someone else is waiting")
   ending = Ending {
@@ -208,12 +232,16 @@ fn Controller.measure_turn(self) -> Usage {
 fn Controller.elapsed(self) -> Duration { @latest_time - @stage_began }
 
 fn Controller.has_waiting(self, phase: Phase) -> Bool {
+  claim result == not is_empty(self, phase)
+
   phase.queues.any(name => @queues.has_waiting(name))
 }
 
 // Whether someone is waiting whom the current phase can't serve. Switching for someone that it
 // shares with another phase would only lose time.
 fn Controller.is_wanted_elsewhere(self) -> Bool {
+  claim result == keeps_someone_waiting(self)
+
   served = @layout.phases[@phase].queues
   @layout.phases.any(
     phase => phase.queues.any(name => @queues.has_waiting(name) and not served.has(name))

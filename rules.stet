@@ -1,0 +1,98 @@
+// What a Controller is proved to do. These definitions are only for claims, and call none of the
+// code that decides what they judge.
+
+part of turns
+
+// Nobody is waiting, and nobody will be served until any changeover to the first phase has passed.
+spec fn is_fresh(controller: Controller) -> Bool {
+  phases = controller.layout.phases
+  controller.phase == 0
+    and controller.stage_began == 0s
+    and (every queue: Text { not is_occupied(controller, queue) })
+    and controller.stage is :changeover(length)
+    and every from in 1..phases.size { length >= time_to_change(phases[from], 0) }
+}
+
+spec fn follows_the_rules(
+  before: Controller,
+  now: Duration,
+  action: Action,
+  after: Controller,
+) -> Bool {
+  elapsed = now.micros() - before.stage_began.micros()
+  stays = is_same_stage(before, after)
+  match before.stage {
+    // A changeover lasts for its full duration, and then the turn that it leads to starts.
+    :changeover(length) => if elapsed < length.micros() {
+      action is :wait and stays
+    } else {
+      action == :start(before.phase) and has_begun(after, before.phase, :turn, now)
+    }
+    :turn => match action {
+      :wait | :start(_) => false
+      :rest(phase) => phase == before.phase and stays and not keeps_someone_waiting(before)
+      // While it keeps someone waiting, a turn can't outlast the cycle.
+      :keep(phase) | :extend(phase) => {
+        phase == before.phase and stays and elapsed < before.plan.cycle.micros()
+      }
+      :end(ending) => may_end(before, elapsed) and hands_over(before, now, ending, after)
+    }
+  }
+}
+
+// A turn always gets its minimum, and all of its planned time if it has someone to serve.
+spec fn may_end(controller: Controller, elapsed: Int) -> Bool {
+  phase = controller.layout.phases[controller.phase]
+  elapsed >= phase.minimum.micros()
+    and (is_empty(controller, phase) or elapsed >= controller.plan.turns[controller.phase].micros())
+}
+
+// Service stops, and the changeover for the switch that's really being made begins now.
+spec fn hands_over(before: Controller, now: Duration, ending: Ending, after: Controller) -> Bool {
+  changeover = time_to_change(before.layout.phases[before.phase], ending.next)
+  ending.phase == before.phase
+    and skips_nobody(before, ending)
+    and has_begun(after, ending.next, :changeover(changeover), now)
+}
+
+// The next turn goes to the nearest phase in the order that has someone waiting.
+spec fn skips_nobody(controller: Controller, ending: Ending) -> Bool {
+  phases = controller.layout.phases
+  ending.next < phases.size
+    and ending.next != ending.phase
+    and not is_empty(controller, phases[ending.next])
+    and every at, phase in phases {
+      if lies_between(ending.phase, at, ending.next) or ending.skipped.has(at) {
+        is_empty(controller, phase)
+      }
+    }
+}
+
+spec fn keeps_someone_waiting(controller: Controller) -> Bool {
+  phases = controller.layout.phases
+  any phase in phases {
+    any queue in phase.queues {
+      is_occupied(controller, queue) and not phases[controller.phase].queues.has(queue)
+    }
+  }
+}
+
+spec fn is_same_stage(before: Controller, after: Controller) -> Bool {
+  has_begun(after, before.phase, before.stage, before.stage_began)
+}
+
+spec fn has_begun(controller: Controller, phase: Size, stage: Stage, time: Duration) -> Bool {
+  controller.phase == phase and controller.stage == stage and controller.stage_began == time
+}
+
+spec fn time_to_change(from: Phase, to: Size) -> Duration {
+  from.changeover_to.get(to) else from.changeover
+}
+
+spec fn is_empty(controller: Controller, phase: Phase) -> Bool {
+  every queue in phase.queues { not is_occupied(controller, queue) }
+}
+
+spec fn is_occupied(controller: Controller, queue: Text) -> Bool {
+  controller.waiting(queue) is some(count) and count > 0
+}
