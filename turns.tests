@@ -180,3 +180,17 @@ test "a skipped turn's time can be spent too, until the arrivals thin out" {
   junction.depart("north", 25s)
   expect junction.end_at(25s).reason == :thinned_out
 }
+
+test "a changeover isn't cut short even at the last time that there is" {
+  last = (1 << 60) * 1us
+  var bridge = started([east, west], ["east", "west"])
+  _ = bridge.end_at(last - 1s)
+  expect bridge.advance(last).action == :wait
+}
+
+test "a changeover of no time still takes a call to end and a call to start" {
+  var machine = started([Phase { ..east, changeover: 0s }, west], ["west"])
+  expect machine.advance(9s).until == 9s
+  expect machine.serving() is none
+  expect machine.advance(9s).action == :start(1)
+}
