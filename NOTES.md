@@ -12,3 +12,16 @@
 5. Planned turns and changeovers add up exactly to the cycle.
 6. No turn can keep the others waiting forever, however busy it is.
 7. More load never means a shorter cycle, and a busier phase never gets less of the time above the minimums.
+
+## Other rules
+- A new controller serves nobody for the longest changeover that leads to the first phase, since it can't know who was being served before. Then the first phase starts, even if it's empty.
+- A minimum has to be above zero. A changeover or a gap may be zero, but not negative.
+- The minimums and changeovers of a cycle that skips nothing have to fit in `longest_cycle`.
+- A switch that skips phases takes the one changeover from the old phase to the new, and none for those in between.
+- A call is refused if its time is earlier than the last call's, if it names an unknown queue, or if it reports a departure from an empty queue. Equal times are fine.
+- A departure is accepted outside its queue's turn.
+- A turn's time counts from its start, so one that has rested past its time ends as soon as someone else arrives.
+- An extension is at most what the other phases left unused in their latest turns, less what they ran over. A skipped turn is wholly unused.
+- The plan changes only when the order goes back around the list, so it stands still while the server rests.
+- A skipped phase's load fades, and no phase's load counts as more than all of the time.
+- With no load at all, the time above the minimums is shared evenly. Microseconds that don't divide go to the busiest phase, or the first of those that tie.
