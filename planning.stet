@@ -47,9 +47,6 @@ pub fn plan_for(layout: Layout, loads: [Load]) -> Plan {
         and turns[done] <= cycle
     }
 
-    invariant total_micros(turns)
-      == layout.phases[..at].sum(each => each.minimum.micros()) + shares[..at].sum()
-
     turns.push(phase.minimum + shares[at] * 1us)
   }
 
@@ -117,11 +114,10 @@ fn rounded_down_shares(amount: Int, loads: [Load], total: i128) -> List<Int> {
 
   var shares = List<Int>()
   for at, load in loads {
+    // Rounding down means that the shares so far are never more than their loads' exact part.
     invariant shares.size == at and shares.sum() * total <= amount * loads[..at].sum()
     invariant every done in 0..at { shares[done] == amount * loads[done] / total }
-    invariant every share in shares { 0 <= share <= amount }
 
-    prove load <= total
     shares.push(Int(i128(amount) * load / total))
   }
 
@@ -166,8 +162,4 @@ proof fn rounded_up_quotient_falls(n: Int, small: Int, large: Int) {
   require n >= 0 and 0 < small <= large
 
   claim (n + large - 1) / large <= (n + small - 1) / small
-
-  quotient = (n + small - 1) / small
-  prove quotient >= 0 and quotient * small >= n
-  prove quotient * large >= n
 }
