@@ -8,6 +8,7 @@ spec fn is_fresh(controller: Controller) -> Bool {
   phases = controller.layout.phases
   controller.phase == 0
     and controller.stage_began == 0s
+    and controller.latest_time == 0s
     and (every queue: Text { not is_occupied(controller, queue) })
     and controller.stage is :changeover(length)
     and every from in 1..phases.size { length >= time_to_change(phases[from], 0) }

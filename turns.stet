@@ -63,7 +63,9 @@ pub type Controller {
   claim @phase < @layout.phases.size and @histories.size == @layout.phases.size
   claim fits(@plan, @layout)
   claim 0s <= @stage_began <= @latest_time
-  claim every pub method { identical(@layout, old @layout) }
+  claim every pub method {
+    identical(@layout, old @layout) and @latest_time >= old @latest_time
+  }
   claim every pub method except [advance] { is_same_stage(old self, self) }
 
 // No plan will be longer than longest_cycle. The controller can't know who was being served before
@@ -117,6 +119,7 @@ pub fn Controller.load(self, phase: Int) -> F64? {
 pub fn Controller.arrive(edit self, queue: Str, now: Duration) fails ReportError {
   claim fails == (now < old @latest_time or (old self).waiting(queue) is none)
   claim if fails { identical(self, old self) } else { @queues.differs_by(old @queues, queue, 1) }
+  claim if succeeds { @latest_time == now }
 
   if now < @latest_time { fail :time_went_back }
   @queues.arrive(queue, now)
@@ -128,6 +131,7 @@ pub fn Controller.arrive(edit self, queue: Str, now: Duration) fails ReportError
 pub fn Controller.depart(edit self, queue: Str, now: Duration) fails ReportError {
   claim fails == (now < old @latest_time or not (old @queues).has_waiting(queue))
   claim if fails { identical(self, old self) } else { @queues.differs_by(old @queues, queue, -1) }
+  claim if succeeds { @latest_time == now }
 
   if now < @latest_time { fail :time_went_back }
   @queues.depart(queue, now)
@@ -138,7 +142,7 @@ pub fn Controller.depart(edit self, queue: Str, now: Duration) fails ReportError
 // from it, so calling it late never cuts a turn or a changeover short.
 pub fn Controller.advance(edit self, now: Duration) -> Advice fails ReportError {
   claim fails == (now < old @latest_time)
-  claim if fails { identical(self, old self) }
+  claim if fails { identical(self, old self) } else { @latest_time == now }
   claim every queue: Text { @waiting(queue) == (old self).waiting(queue) }
   claim if succeeds { follows_the_rules(old self, now, result.action, self) }
 

@@ -92,6 +92,25 @@ test "a refused call changes nothing, not even the time" {
   expect bridge.advance(4s).action == :rest(0)
 }
 
+type Call = arrive | depart | advance
+
+fn Controller.make(edit self, call: Call, now: Duration) {
+  match call {
+    :arrive => @arrive("east", now)
+    :depart => @depart("east", now)
+    :advance => _ = @advance(now)
+  }
+}
+
+test "after any kind of call, an earlier time is refused and an equal one isn't" {
+  var bridge = started([east, west], ["east", "east"])
+  bridge.make(each(Call.all), 10s)
+
+  second = each(Call.all)
+  expect bridge.make(second, 10s - 1us) fails :time_went_back
+  expect bridge.make(second, 10s) succeeds
+}
+
 test "a turn that runs out of work ends early, but not before its minimum" {
   var bridge = started([east, west], ["east", "west"])
   bridge.depart("east", 5s)
