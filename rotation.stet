@@ -20,16 +20,25 @@ pub fn choose_next(is_waiting: [Bool], current: Size) -> Choice? {
   }
 
   claim if result is some(choice) {
-    every phase in choice.skipped { phase < is_waiting.size and not is_waiting[phase] }
+    is_passed_over(choice.skipped, current, choice.next, is_waiting.size)
+      and every phase in choice.skipped { phase < is_waiting.size and not is_waiting[phase] }
   }
 
   var skipped = List<Size>()
   for phase in current + 1..is_waiting.size {
+    invariant skipped.size == phase - current - 1
+    invariant every at, each in skipped { each == current + 1 + at }
+
     if is_waiting[phase] { return Choice { next: phase, skipped } }
     skipped.push(phase)
   }
 
   for phase in 0..current {
+    invariant skipped.size == is_waiting.size - current - 1 + phase
+    invariant every at, each in skipped {
+      steps_between(current, each, is_waiting.size) == at + 1 and each < is_waiting.size
+    }
+
     if is_waiting[phase] { return Choice { next: phase, skipped } }
     skipped.push(phase)
   }
@@ -40,4 +49,16 @@ pub fn choose_next(is_waiting: [Bool], current: Size) -> Choice? {
 // Whether going around from one phase to another passes over this one.
 pub spec fn lies_between(from: Int, phase: Int, to: Int) -> Bool {
   if from < to { from < phase < to } else { phase > from or phase < to }
+}
+
+// The list has just the phases between these two, once each and in the order that they're passed.
+pub spec fn is_passed_over(list: [Size], from: Int, to: Int, phase_count: Int) -> Bool {
+  list.size == steps_between(from, to, phase_count) - 1 and every at, phase in list {
+    phase < phase_count and steps_between(from, phase, phase_count) == at + 1
+  }
+}
+
+// How many places around the order one phase comes after another. It's 0 for the same phase.
+pub spec fn steps_between(from: Int, to: Int, phase_count: Int) -> Int {
+  if from <= to { to - from } else { to + phase_count - from }
 }

@@ -56,12 +56,14 @@ spec fn hands_over(before: Controller, now: Duration, ending: Ending, after: Con
     and has_begun(after, ending.next, :changeover(changeover), now)
 }
 
-// The next turn goes to the nearest phase in the order that has someone waiting.
+// The next turn goes to the nearest phase in the order that has someone waiting, and the ending
+// lists the ones before it.
 spec fn skips_nobody(controller: Controller, ending: Ending) -> Bool {
   phases = controller.layout.phases
   ending.next < phases.size
     and ending.next != ending.phase
     and not is_empty(controller, phases[ending.next])
+    and is_passed_over(ending.skipped, ending.phase, ending.next, phases.size)
     and every at, phase in phases {
       if lies_between(ending.phase, at, ending.next) or ending.skipped.has(at) {
         is_empty(controller, phase)

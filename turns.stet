@@ -13,7 +13,7 @@ import ./history { History, spare_time }
 import ./layout { Layout, changeover_between }
 import ./planning { fits, full_load, plan_for }
 import ./queues { Queues }
-import ./rotation { choose_next, lies_between }
+import ./rotation { choose_next, is_passed_over, lies_between }
 import ./usage { skipped_turn }
 
 pub type Phase = layout.Phase
