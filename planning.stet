@@ -25,17 +25,7 @@ Plan is Equal
 pub fn plan_for(layout: Layout, loads: [Load]) -> Plan {
   require loads.size > 0 and loads.size == layout.phases.size
 
-  claim fits(result, layout)
-  claim result.cycle == cycle_for(layout, loads.sum())
-
-  // A busier phase never gets less of the time above the minimums.
-  claim every a in 0..loads.size {
-    every b in 0..loads.size {
-      if loads[a] > loads[b] {
-        result.turns[a] - layout.phases[a].minimum >= result.turns[b] - layout.phases[b].minimum
-      }
-    }
-  }
+  claim suits(result, layout, loads)
 
   cycle = cycle_for(layout, total_of(loads))
   shares = share_out((cycle - layout.shortest_cycle).micros(), loads)
@@ -60,6 +50,7 @@ fn cycle_for(layout: Layout, total_load: i128) -> Duration {
   require total_load >= 0
 
   claim layout.shortest_cycle <= result <= layout.longest_cycle
+  claim is_websters_cycle(result, layout, total_load)
 
   if total_load >= full_load { return layout.longest_cycle }
   unloaded = layout.shortest_cycle.micros() + layout.lost_time.micros() / 2
@@ -75,6 +66,7 @@ fn share_out(amount: Int, loads: [Load]) -> List<Int> {
 
   claim result.size == loads.size and result.sum() == amount
   claim every share in result { 0 <= share <= amount }
+  claim every at, share in result { is_fair_share(share, amount, loads, at) }
   claim every a in 0..loads.size {
     every b in 0..loads.size {
       if loads[a] > loads[b] { result[a] >= result[b] }
@@ -106,6 +98,7 @@ fn rounded_down_shares(amount: Int, loads: [Load], total: i128) -> List<Int> {
 
   claim result.size == loads.size and result.sum() <= amount
   claim every share in result { 0 <= share <= amount }
+  claim every at, share in result { is_fair_share(share, amount, loads, at) }
   claim every a in 0..loads.size {
     every b in 0..loads.size {
       if loads[a] > loads[b] { result[a] >= result[b] }
@@ -138,28 +131,95 @@ pub spec fn fits(plan: Plan, layout: Layout) -> Bool {
     and every at, turn in plan.turns { layout.phases[at].minimum <= turn <= plan.cycle }
 }
 
-pub proof fn more_load_never_shortens_the_cycle(layout: Layout, light: [Load], heavy: [Load]) {
-  require light.size == heavy.size == layout.phases.size
-  require light.sum() <= heavy.sum()
-
-  claim plan_for(layout, light).cycle <= plan_for(layout, heavy).cycle
-
-  cycle_rises(layout, light.sum(), heavy.sum())
+// The plan is the one that these loads call for.
+pub spec fn suits(plan: Plan, layout: Layout, loads: [Load]) -> Bool {
+  to_share = plan.cycle.micros() - layout.shortest_cycle.micros()
+  loads.size == layout.phases.size
+    and fits(plan, layout)
+    and is_websters_cycle(plan.cycle, layout, loads.sum())
+    and (every at in 0..loads.size {
+      is_fair_share(above_minimum(plan, layout, at), to_share, loads, at)
+    })
+    // A busier phase never gets less of the time above the minimums.
+    and every a in 0..loads.size {
+      every b in 0..loads.size {
+        if loads[a] > loads[b] {
+          above_minimum(plan, layout, a) >= above_minimum(plan, layout, b)
+        }
+      }
+    }
 }
 
-proof fn cycle_rises(layout: Layout, light: i128, heavy: i128) {
-  require 0 <= light <= heavy
+// It's the shortest cycle whose idle part covers 1.5 × the lost time plus the minimums, or else the
+// longest that's allowed.
+spec fn is_websters_cycle(cycle: Duration, layout: Layout, total_load: Int) -> Bool {
+  overhead = layout.lost_time.micros() * 3 / 2 + layout.phases.sum(phase => phase.minimum.micros())
+  idle = full_load - total_load
+  (cycle.micros() - 1) * idle < overhead * full_load
+    and (cycle == layout.longest_cycle or cycle.micros() * idle >= overhead * full_load)
+}
 
-  claim cycle_for(layout, light) <= cycle_for(layout, heavy)
+// A share falls short of its load's exact part by less than 1. The shares add up to the amount, so
+// that also keeps any from being much too large.
+spec fn is_fair_share(share: Int, amount: Int, loads: [Load], at: Int) -> Bool {
+  if loads.sum() == 0 { return (share + 1) * loads.size > amount }
+  0 <= at < loads.size and (share + 1) * loads.sum() > amount * loads[at]
+}
 
-  if heavy < full_load {
-    stretched = (layout.shortest_cycle.micros() + layout.lost_time.micros() / 2) * full_load
-    rounded_up_quotient_falls(stretched, full_load - heavy, full_load - light)
+spec fn above_minimum(plan: Plan, layout: Layout, phase: Int) -> Int {
+  plan.turns[phase].micros() - layout.phases[phase].minimum.micros()
+}
+
+pub proof fn more_load_never_shortens_the_cycle(
+  layout: Layout,
+  light: [Load],
+  light_plan: Plan,
+  heavy: [Load],
+  heavy_plan: Plan,
+) {
+  require suits(light_plan, layout, light) and suits(heavy_plan, layout, heavy)
+  require light.sum() <= heavy.sum()
+
+  claim light_plan.cycle <= heavy_plan.cycle
+
+  if heavy_plan.cycle < light_plan.cycle {
+    product_rises(
+      heavy_plan.cycle.micros(),
+      light_plan.cycle.micros() - 1,
+      full_load - heavy.sum(),
+      full_load - light.sum(),
+    )
   }
 }
 
-proof fn rounded_up_quotient_falls(n: Int, small: Int, large: Int) {
-  require n >= 0 and 0 < small <= large
+// A plan that broke this would let a queue grow while there was room to serve it.
+pub proof fn every_turn_has_time_for_its_load(layout: Layout, loads: [Load], plan: Plan, at: Size) {
+  require suits(plan, layout, loads) and at < loads.size
+  require plan.cycle < layout.longest_cycle
 
-  claim (n + large - 1) / large <= (n + small - 1) / small
+  claim plan.turns[at].micros() * full_load >= plan.cycle.micros() * loads[at]
+
+  if loads[at] > 0 {
+    cycle = plan.cycle.micros()
+    to_share = cycle - layout.shortest_cycle.micros()
+    prove to_share * full_load >= cycle * loads.sum()
+    part_covers_its_load(plan.turns[at].micros(), to_share, cycle, loads[at], loads.sum())
+  }
+}
+
+// If the time to share covers the total load, then one load's part of it covers that load.
+proof fn part_covers_its_load(turn: Int, to_share: Int, cycle: Int, load: Int, total: Int) {
+  require 0 < load <= total
+  require to_share * full_load >= cycle * total and turn * total >= to_share * load
+
+  claim turn * full_load >= cycle * load
+
+  prove to_share * full_load * load >= cycle * total * load
+  prove turn * full_load * total >= cycle * load * total
+}
+
+proof fn product_rises(a: Int, larger_a: Int, b: Int, larger_b: Int) {
+  require 0 <= a <= larger_a and 0 <= b <= larger_b
+
+  claim a * b <= larger_a * larger_b
 }

@@ -18,6 +18,10 @@ test "the cycle lengthens as the load rises, up to the longest" {
   expect bridge_plan(each(45, 50, 100), 50).cycle == 120s
 }
 
+test "a cycle that doesn't divide is rounded up" {
+  expect bridge_plan(15, 15).cycle == 34_285_715us
+}
+
 test "time shifts toward the busiest phase" {
   expect bridge_plan(30, 30).turns == [25s, 27s]
   expect bridge_plan(45, 15).turns == [35s, 17s]
