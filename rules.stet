@@ -3,13 +3,16 @@
 
 part of turns
 
-// Nobody is waiting, and nobody will be served until any changeover to the first phase has passed.
+// Nobody is waiting, there's no load, and nobody will be served until any changeover to the first
+// phase has passed.
 spec fn is_fresh(controller: Controller) -> Bool {
   phases = controller.layout.phases
   controller.phase == 0
     and controller.stage_began == 0s
     and controller.latest_time == 0s
     and (every queue: Text { not is_occupied(controller, queue) })
+    and (every history in controller.histories { history.load == 0 })
+    and is_planned_from_loads(controller)
     and controller.stage is :changeover(length)
     and every from in 1..phases.size { length >= time_to_change(phases[from], 0) }
 }
@@ -21,13 +24,15 @@ spec fn follows_the_rules(
   after: Controller,
 ) -> Bool {
   elapsed = now.micros() - before.stage_began.micros()
-  stays = is_same_stage(before, after)
+  stays = is_same_stage(before, after) and is_same_plan(before, after)
   match before.stage {
     // A changeover lasts for its full duration, and then the turn that it leads to starts.
     :changeover(length) => if elapsed < length.micros() {
       action is :wait and stays
     } else {
-      action == :start(before.phase) and has_begun(after, before.phase, :turn, now)
+      action == :start(before.phase)
+        and has_begun(after, before.phase, :turn, now)
+        and is_same_plan(before, after)
     }
     :turn => match action {
       :wait | :start(_) => false
@@ -54,6 +59,22 @@ spec fn hands_over(before: Controller, now: Duration, ending: Ending, after: Con
   ending.phase == before.phase
     and skips_nobody(before, ending)
     and has_begun(after, ending.next, :changeover(changeover), now)
+    and replans_between_cycles(before, ending, after)
+}
+
+// The plan is made anew just when the order goes back around the list. This is the only place where
+// it may change, so a turn ends under the plan that it started with.
+spec fn replans_between_cycles(before: Controller, ending: Ending, after: Controller) -> Bool {
+  if ending.next < ending.phase {
+    is_planned_from_loads(after)
+  } else {
+    identical(after.plan, before.plan)
+  }
+}
+
+// These are the loads that Controller.load reports.
+spec fn is_planned_from_loads(controller: Controller) -> Bool {
+  suits(controller.plan, controller.layout, controller.histories.map(history => history.load))
 }
 
 // The next turn goes to the nearest phase in the order that has someone waiting, and the ending
@@ -82,6 +103,11 @@ spec fn keeps_someone_waiting(controller: Controller) -> Bool {
 
 spec fn is_same_stage(before: Controller, after: Controller) -> Bool {
   has_begun(after, before.phase, before.stage, before.stage_began)
+}
+
+// That includes the loads that the next plan will be made from, and the time that's left unused.
+spec fn is_same_plan(before: Controller, after: Controller) -> Bool {
+  identical(after.plan, before.plan) and identical(after.histories, before.histories)
 }
 
 spec fn has_begun(controller: Controller, phase: Size, stage: Stage, time: Duration) -> Bool {

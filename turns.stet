@@ -11,7 +11,7 @@ must only panic explicitly
 
 import ./history { History, spare_time }
 import ./layout { Layout, changeover_between }
-import ./planning { fits, full_load, plan_for }
+import ./planning { fits, full_load, plan_for, suits }
 import ./queues { Queues }
 import ./rotation { choose_next, is_passed_over, lies_between }
 import ./usage { skipped_turn }
@@ -66,7 +66,9 @@ pub type Controller {
   claim every pub method {
     identical(@layout, old @layout) and @latest_time >= old @latest_time
   }
-  claim every pub method except [advance] { is_same_stage(old self, self) }
+  claim every pub method except [advance] {
+    is_same_stage(old self, self) and is_same_plan(old self, self)
+  }
 
 // No plan will be longer than longest_cycle. The controller can't know who was being served before
 // it was made, so it begins with the longest changeover that leads to the first phase.
@@ -112,6 +114,15 @@ pub fn Controller.waiting(self, queue: Str) -> Size? { @queues.waiting(queue) }
 // The share of all time, from 0 to 1, that a phase's work has lately needed, or none if there's no
 // such phase. A total near 1 or above means that the server can't keep up.
 pub fn Controller.load(self, phase: Int) -> F64? {
+  claim identical(
+    result,
+    if 0 <= phase < @histories.size {
+      some(F64(@histories[phase].load) / 1_000_000.0)
+    } else {
+      none
+    },
+  )
+
   F64(try @histories.get(phase)?.load) / F64(full_load)
 }
 

@@ -166,6 +166,17 @@ test "the plan changes between cycles, in favor of the phase that ran out of tim
   expect bridge.plan.turns.map(turn => turn.ms()) == [12_666, 5_000]
 }
 
+test "a new cycle is planned even if the first phase is skipped" {
+  var junction = started([east, west, north], ["north"])
+  _ = junction.end_at(9s)
+  expect junction.advance(13s).action == :start(2)
+  junction.arrive("west", 13s)
+  expect junction.plan.turns == [7s, 7s, 7s]
+
+  expect junction.end_at(1m).skipped == [0]
+  expect junction.plan.turns[..2] == [5s, 5s] and junction.plan.turns[2] > 7s
+}
+
 test "a phase's load fades while it's being skipped" {
   var junction = started([east, west, north], ["east", "west"])
   junction.depart("east", 9s)
