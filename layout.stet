@@ -51,15 +51,14 @@ pub type Layout {
 }
   claim @phases.size > 0 and @changeovers.size == @phases.size
   claim every phase in @phases { phase.minimum > 0s }
-  claim every at, time in @changeovers {
-    time == changeover_between(@phases, at, following(at, @phases.size))
-  }
+  claim every at, time in @changeovers { time == planned_changeover(@phases, at) }
   claim 0s <= @lost_time < @shortest_cycle <= @longest_cycle
   claim @lost_time.micros() == total_micros(@changeovers)
   claim @shortest_cycle.micros()
     == @lost_time.micros() + @phases.sum(phase => phase.minimum.micros())
 
 pub fn Layout.new(take phases: List<Phase>, longest_cycle: Duration) -> Layout fails SetupError {
+  claim succeeds == is_workable(old phases, longest_cycle)
   claim if succeeds {
     identical(result.phases, old phases) and result.longest_cycle == longest_cycle
   }
@@ -72,6 +71,8 @@ pub fn Layout.new(take phases: List<Phase>, longest_cycle: Duration) -> Layout f
   var changeovers = List<Duration>(), lost_time = 0s, shortest_cycle = 0s
   for at, phase in phases {
     invariant changeovers.size == at and lost_time.micros() == total_micros(changeovers)
+    invariant lost_time.micros()
+      == range_list(0, at).sum(each => planned_changeover(phases, each).micros())
     invariant shortest_cycle.micros()
       == lost_time.micros() + phases[..at].sum(each => each.minimum.micros())
     invariant 0s <= lost_time <= shortest_cycle
@@ -94,6 +95,8 @@ pub fn Layout.new(take phases: List<Phase>, longest_cycle: Duration) -> Layout f
 }
 
 fn Phase.fault(self, at: Size, phase_count: Size) -> SetupError? {
+  claim (result is none) == makes_sense(self, at, phase_count)
+
   if @queues.is_empty() { return :no_queues(at) }
   if @minimum <= 0s { return :minimum_not_positive(at) }
   if @changeover < 0s or @gap < 0s { return :negative_time(at) }
@@ -119,3 +122,30 @@ pub fn changeover_between(phases: [Phase], from: Size, to: Size) -> Duration {
 }
 
 pub spec fn total_micros(times: [Duration]) -> Int { times.sum(time => time.micros()) }
+
+// The phases make sense, and a cycle that skips none of them has room for their minimums.
+pub spec fn is_workable(phases: [Phase], longest_cycle: Duration) -> Bool {
+  lost_time = range_list(0, phases.size).sum(at => planned_changeover(phases, at).micros())
+  phases.size > 0
+    and (every at, phase in phases { makes_sense(phase, at, phases.size) })
+    and lost_time + phases.sum(phase => phase.minimum.micros()) <= longest_cycle.micros()
+}
+
+spec fn makes_sense(phase: Phase, at: Int, phase_count: Int) -> Bool {
+  phase.queues.size > 0
+    and phase.minimum > 0s
+    and phase.changeover >= 0s
+    and phase.gap >= 0s
+    and every to, time in phase.changeover_to { 0 <= to < phase_count and to != at and time >= 0s }
+}
+
+// The changeover after a phase in a cycle that skips nothing. A lone phase has none.
+spec fn planned_changeover(phases: [Phase], at: Int) -> Duration {
+  if phases.size == 1 { return 0s }
+  phase = phases.get(at) else return 0s
+  time_to_change(phase, if at == phases.size - 1 { 0 } else { at + 1 })
+}
+
+pub spec fn time_to_change(from: Phase, to: Int) -> Duration {
+  from.changeover_to.get(to) else from.changeover
+}

@@ -38,3 +38,13 @@ test "a phase that makes no sense is refused by its position" {
   astray = Phase { ..east, changeover_to: Map.of_pairs([(each(-1, 0, 2), 1s)]) }
   expect Layout.new([astray, west], 60s) fails :bad_changeover_target(0)
 }
+
+test "a refusal says which phase is at fault, and why" {
+  expect "{SetupError.no_phases}" == "there are no phases"
+  expect "{SetupError.no_queues(2)}" == "phase 2 has no queues"
+  expect "{SetupError.minimum_not_positive(2)}" == "phase 2 needs a minimum above zero"
+  expect "{SetupError.negative_time(2)}" == "phase 2 has a negative time"
+  expect "{SetupError.bad_changeover_target(2)}"
+    == "changeover_to of phase 2 has to name other phases"
+  expect "{SetupError.cycle_too_short}" == "the minimums and changeovers don't fit in longest_cycle"
+}

@@ -114,10 +114,6 @@ spec fn has_begun(controller: Controller, phase: Size, stage: Stage, time: Durat
   controller.phase == phase and controller.stage == stage and controller.stage_began == time
 }
 
-spec fn time_to_change(from: Phase, to: Size) -> Duration {
-  from.changeover_to.get(to) else from.changeover
-}
-
 spec fn is_empty(controller: Controller, phase: Phase) -> Bool {
   every queue in phase.queues { not is_occupied(controller, queue) }
 }

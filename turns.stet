@@ -10,7 +10,7 @@ part rules
 must only panic explicitly
 
 import ./history { History, spare_time }
-import ./layout { Layout, changeover_between }
+import ./layout { Layout, changeover_between, is_workable, time_to_change }
 import ./planning { fits, full_load, plan_for, suits }
 import ./queues { Queues }
 import ./rotation { choose_next, is_passed_over, lies_between }
@@ -74,6 +74,7 @@ pub type Controller {
 // it was made, so it begins with the longest changeover that leads to the first phase.
 pub fn Controller.new(take phases: List<Phase>, longest_cycle: Duration) -> Controller
     fails SetupError {
+  claim succeeds == is_workable(old phases, longest_cycle)
   claim if succeeds { identical(result.layout.phases, old phases) }
   claim if succeeds {
     result.layout.longest_cycle == longest_cycle and is_fresh(result)
