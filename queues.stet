@@ -60,7 +60,7 @@ pub fn Queues.last_arrival(self, names: [Text]) -> Duration? {
 }
 
 pub fn Queues.arrive(edit self, name: Str, now: Duration) fails ReportError {
-  claim fails == ((old self).waiting(name) is none)
+  claim if (old self).waiting(name) is none { fails :unknown_queue(_) } else { succeeds }
   claim if fails { identical(self, old self) } else { @differs_by(old self, name, 1) }
 
   edit queue = @by_name.get(name) else fail :unknown_queue(name)
@@ -70,7 +70,12 @@ pub fn Queues.arrive(edit self, name: Str, now: Duration) fails ReportError {
 }
 
 pub fn Queues.depart(edit self, name: Str, now: Duration) fails ReportError {
-  claim succeeds == (old self).has_waiting(name)
+  claim match (old self).waiting(name) {
+    none => fails :unknown_queue(_)
+    some(0) => fails :nobody_waiting(_)
+    some(_) => succeeds
+  }
+
   claim if fails { identical(self, old self) } else { @differs_by(old self, name, -1) }
 
   edit queue = @by_name.get(name) else fail :unknown_queue(name)

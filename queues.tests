@@ -38,3 +38,9 @@ test "only the time with someone waiting since the turn started is measured" {
   queues.depart("west", 23s)
   expect queues.measure(["east", "west"], 23s) == (4s, 9s)
 }
+
+test "a refusal says why" {
+  expect "{ReportError.unknown_queue("north")}" == "no phase has the queue north"
+  expect "{ReportError.nobody_waiting("east")}" == "nobody is waiting in the queue east"
+  expect "{ReportError.time_went_back}" == "the time is earlier than that of the call before"
+}

@@ -121,3 +121,7 @@ spec fn is_empty(controller: Controller, phase: Phase) -> Bool {
 spec fn is_occupied(controller: Controller, queue: Text) -> Bool {
   controller.waiting(queue) is some(count) and count > 0
 }
+
+spec fn has_queue(phases: [Phase], queue: Str) -> Bool {
+  any phase in phases { phase.queues.has(queue) }
+}

@@ -63,6 +63,10 @@ pub type Controller {
   claim @phase < @layout.phases.size and @histories.size == @layout.phases.size
   claim fits(@plan, @layout)
   claim 0s <= @stage_began <= @latest_time
+  claim every history in @histories { history.updated_at <= @latest_time }
+  claim every queue: Text {
+    (@queues.waiting(queue) is not none) == has_queue(@layout.phases, queue)
+  }
   claim every pub method {
     identical(@layout, old @layout) and @latest_time >= old @latest_time
   }
@@ -110,7 +114,13 @@ pub fn Controller.serving(self) -> Size? {
 }
 
 // How many have arrived in a queue and not departed, or none if no phase has that queue.
-pub fn Controller.waiting(self, queue: Str) -> Size? { @queues.waiting(queue) }
+pub fn Controller.waiting(self, queue: Str) -> Size? {
+  // The claims about reports speak of the counts in `queues`, and this ties them to what callers
+  // see.
+  claim result == @queues.waiting(queue)
+
+  @queues.waiting(queue)
+}
 
 // The share of all time, from 0 to 1, that a phase's work has lately needed, or none if there's no
 // such phase. A total near 1 or above means that the server can't keep up.
@@ -129,7 +139,14 @@ pub fn Controller.load(self, phase: Int) -> F64? {
 
 // Reports that someone has joined a queue.
 pub fn Controller.arrive(edit self, queue: Str, now: Duration) fails ReportError {
-  claim fails == (now < old @latest_time or (old self).waiting(queue) is none)
+  claim if now < old @latest_time {
+    fails :time_went_back
+  } else if not has_queue(@layout.phases, queue) {
+    fails :unknown_queue(_)
+  } else {
+    succeeds
+  }
+
   claim if fails { identical(self, old self) } else { @queues.differs_by(old @queues, queue, 1) }
   claim if succeeds { @latest_time == now }
 
@@ -141,7 +158,16 @@ pub fn Controller.arrive(edit self, queue: Str, now: Duration) fails ReportError
 // Reports that someone has left a queue. It needn't be that queue's turn, since they may have given
 // up, or finished during the changeover.
 pub fn Controller.depart(edit self, queue: Str, now: Duration) fails ReportError {
-  claim fails == (now < old @latest_time or not (old @queues).has_waiting(queue))
+  claim if now < old @latest_time {
+    fails :time_went_back
+  } else if not has_queue(@layout.phases, queue) {
+    fails :unknown_queue(_)
+  } else if (old self).waiting(queue) == 0 {
+    fails :nobody_waiting(_)
+  } else {
+    succeeds
+  }
+
   claim if fails { identical(self, old self) } else { @queues.differs_by(old @queues, queue, -1) }
   claim if succeeds { @latest_time == now }
 
@@ -153,7 +179,8 @@ pub fn Controller.depart(edit self, queue: Str, now: Duration) fails ReportError
 // Says what to do now, and takes it as done. Turns only start and end in this call, and are timed
 // from it, so calling it late never cuts a turn or a changeover short.
 pub fn Controller.advance(edit self, now: Duration) -> Advice fails ReportError {
-  claim fails == (now < old @latest_time)
+  claim never panics
+  claim if now < old @latest_time { fails :time_went_back } else { succeeds }
   claim if fails { identical(self, old self) } else { @latest_time == now }
   claim every queue: Text { @waiting(queue) == (old self).waiting(queue) }
   claim if succeeds { follows_the_rules(old self, now, result.action, self) }
