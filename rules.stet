@@ -92,6 +92,39 @@ spec fn skips_nobody(controller: Controller, ending: Ending) -> Bool {
     }
 }
 
+// Each action is only given in the case that its name describes.
+spec fn is_truthful(controller: Controller, now: Duration, action: Action) -> Bool {
+  is_overtime = now.micros() - controller.stage_began.micros()
+    >= controller.plan.turns[controller.phase].micros()
+  match action {
+    :wait | :start(_) | :rest(_) => true
+    :keep(_) => keeps_someone_waiting(controller) and not is_overtime
+    :extend(_) => keeps_someone_waiting(controller) and is_overtime
+    :end(ending) => keeps_someone_waiting(controller)
+      and describes_the_turn(controller, now, ending.usage)
+      and match ending.reason {
+        :thinned_out => is_empty(controller, controller.layout.phases[controller.phase])
+        :out_of_time => is_overtime
+      }
+  }
+}
+
+spec fn describes_the_turn(controller: Controller, now: Duration, usage: Usage) -> Bool {
+  usage.planned == controller.plan.turns[controller.phase]
+    and usage.length == now - controller.stage_began
+}
+
+// A caller who sleeps until `until` is woken as a changeover ends, and before a turn outlasts the
+// cycle. Only a rest, which keeps nobody waiting, lets it sleep for good.
+spec fn wakes_in_time(after: Controller, advice: Advice) -> Bool {
+  until = advice.until else return advice.action is :rest(_)
+  match after.stage {
+    :changeover(length) => until == after.stage_began + length
+    :turn => advice.action is not :rest(_)
+      and after.latest_time <= until <= after.stage_began + after.plan.cycle
+  }
+}
+
 spec fn keeps_someone_waiting(controller: Controller) -> Bool {
   phases = controller.layout.phases
   any phase in phases {

@@ -184,6 +184,9 @@ pub fn Controller.advance(edit self, now: Duration) -> Advice fails ReportError 
   claim if fails { identical(self, old self) } else { @latest_time == now }
   claim every queue: Text { @waiting(queue) == (old self).waiting(queue) }
   claim if succeeds { follows_the_rules(old self, now, result.action, self) }
+  claim if succeeds {
+    is_truthful(old self, now, result.action) and wakes_in_time(self, result)
+  }
 
   if now < @latest_time { fail :time_went_back }
   @latest_time = now
@@ -208,6 +211,7 @@ fn Controller.advance_turn(edit self) -> Advice {
   proved require @stage is :turn
 
   claim follows_the_rules(old self, old @latest_time, result.action, self)
+  claim is_truthful(old self, old @latest_time, result.action) and wakes_in_time(self, result)
   claim identical(@queues, old @queues) and identical(@layout, old @layout)
 
   if not @is_wanted_elsewhere() { return Advice { action: :rest(@phase), until: none } }
@@ -236,7 +240,11 @@ fn Controller.thins_out_after(self) -> Duration? {
 }
 
 fn Controller.end_turn(edit self, reason: Reason) -> Advice {
-  claim result.action is :end(ending) and hands_over(old self, old @latest_time, ending, self)
+  claim result.action is :end(ending)
+    and hands_over(old self, old @latest_time, ending, self)
+    and ending.reason == reason
+    and describes_the_turn(old self, old @latest_time, ending.usage)
+  claim wakes_in_time(self, result)
   claim identical(@queues, old @queues) and identical(@layout, old @layout)
 
   is_waiting = @layout.phases.map(phase => @has_waiting(phase))
