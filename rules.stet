@@ -17,6 +17,15 @@ spec fn is_fresh(controller: Controller) -> Bool {
     and every from in 1..phases.size { length >= time_to_change(phases[from], 0) }
 }
 
+spec fn changes_one_count(before: Controller, after: Controller, queue: Str, change: Int) -> Bool {
+  before.waiting(queue) is some(was)
+    and after.waiting(queue) is some(count)
+    and count == was + change
+    and every other: Text {
+      other == queue or after.waiting(other) == before.waiting(other)
+    }
+}
+
 spec fn follows_the_rules(
   before: Controller,
   now: Duration,

@@ -114,13 +114,7 @@ pub fn Controller.serving(self) -> Size? {
 }
 
 // How many have arrived in a queue and not departed, or none if no phase has that queue.
-pub fn Controller.waiting(self, queue: Str) -> Size? {
-  // The claims about reports speak of the counts in `queues`, and this ties them to what callers
-  // see.
-  claim result == @queues.waiting(queue)
-
-  @queues.waiting(queue)
-}
+pub fn Controller.waiting(self, queue: Str) -> Size? { @queues.waiting(queue) }
 
 // The share of all time, from 0 to 1, that a phase's work has lately needed, or none if there's no
 // such phase. A total near 1 or above means that the server can't keep up.
@@ -147,7 +141,7 @@ pub fn Controller.arrive(edit self, queue: Str, now: Duration) fails ReportError
     succeeds
   }
 
-  claim if fails { identical(self, old self) } else { @queues.differs_by(old @queues, queue, 1) }
+  claim if fails { identical(self, old self) } else { changes_one_count(old self, self, queue, 1) }
   claim if succeeds { @latest_time == now }
 
   if now < @latest_time { fail :time_went_back }
@@ -168,7 +162,7 @@ pub fn Controller.depart(edit self, queue: Str, now: Duration) fails ReportError
     succeeds
   }
 
-  claim if fails { identical(self, old self) } else { @queues.differs_by(old @queues, queue, -1) }
+  claim if fails { identical(self, old self) } else { changes_one_count(old self, self, queue, -1) }
   claim if succeeds { @latest_time == now }
 
   if now < @latest_time { fail :time_went_back }
