@@ -134,6 +134,31 @@ spec fn wakes_in_time(after: Controller, advice: Advice) -> Bool {
   }
 }
 
+// What must never happen to those in the queues, whatever the call and however it decides.
+spec fn does_no_harm(before: Controller, after: Controller) -> Bool {
+  is_safe_switch(before, after) and every at, phase in before.layout.phases {
+    is_empty(before, phase) or keeps_its_place(before, after, at)
+  }
+}
+
+// Nobody is let in while another phase is being served, or while it may still be clearing.
+spec fn is_safe_switch(before: Controller, after: Controller) -> Bool {
+  served = after.serving() else return true
+  match before.stage {
+    :turn => served == before.phase
+    :changeover(length) =>
+      served == before.phase and after.latest_time - before.stage_began >= length
+  }
+}
+
+// Until a phase has been served, each switch brings it closer. So it waits for less than one round.
+spec fn keeps_its_place(before: Controller, after: Controller, phase: Int) -> Bool {
+  count = before.layout.phases.size
+  after.phase == before.phase
+    or before.serving() == phase
+    or steps_between(after.phase, phase, count) < steps_between(before.phase, phase, count)
+}
+
 spec fn keeps_someone_waiting(controller: Controller) -> Bool {
   phases = controller.layout.phases
   any phase in phases {

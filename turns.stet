@@ -13,7 +13,7 @@ import ./history { History, spare_time }
 import ./layout { Layout, changeover_between, is_workable, time_to_change }
 import ./planning { fits, full_load, plan_for, suits }
 import ./queues { Queues }
-import ./rotation { choose_next, is_passed_over, lies_between }
+import ./rotation { choose_next, is_passed_over, lies_between, steps_between }
 import ./usage { skipped_turn }
 
 pub type Phase = layout.Phase
@@ -73,6 +73,7 @@ pub type Controller {
   claim every pub method except [advance] {
     is_same_stage(old self, self) and is_same_plan(old self, self)
   }
+  claim every pub method { does_no_harm(old self, self) }
 
 // No plan will be longer than longest_cycle. The controller can't know who was being served before
 // it was made, so it begins with the longest changeover that leads to the first phase.
