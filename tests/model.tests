@@ -1,0 +1,195 @@
+// Compares every piece of advice and every load with a slow model, which works them out from a log
+// of the reports. This checks what isn't proved: thinning out, extensions and the measurements.
+// The model is given each plan, since the plan is proved to suit the loads.
+
+import random
+import turns { Advice, Controller, Ending, Phase, Plan, Reason, Usage }
+
+const roads: List<Text> = ["a", "b", "c", "d", "e"]
+const million = 1_000_000
+
+data Report { queue: Text, time: Duration, change: Int }
+
+// A phase's latest turn, which has no length if it was skipped.
+data Past { load: Int = 0, planned: Duration = 0s, length: Duration = 0s, ended: Duration = 0s }
+
+type Model {
+  phases: List<Phase>,
+  pasts: List<Past>,
+  reports: List<Report> = [],
+  phase: Size = 0,
+  is_serving: Bool = false,
+  // When the turn started, or else when it's due to.
+  starts: Duration,
+  reports_before_turn: Size = 0,
+}
+
+fn Model.new(phases: List<Phase>) -> Model {
+  opening = phases[1..].map(from => from.changeover_to.get(0) else from.changeover).max() else 0s
+  Model { phases, pasts: List.filled(phases.size, Past {}), starts: opening }
+}
+
+fn count_in(reports: [Report], queue: Str) -> Int {
+  reports.sum(report => if report.queue == queue { report.change } else { 0 })
+}
+
+fn Model.has_waiting(self, queue: Str) -> Bool { count_in(@reports, queue) > 0 }
+
+fn Model.advance(edit self, plan: Plan, now: Duration) -> Advice {
+  phase = @phases[@phase]
+  if not @is_serving {
+    if now < @starts { return Advice { action: :wait, until: @starts } }
+    @is_serving = true
+    @starts = now
+    @reports_before_turn = @reports.size
+    return Advice { action: :start(@phase), until: now + phase.minimum }
+  }
+
+  if not roads.any(road => @has_waiting(road) and not phase.queues.has(road)) {
+    return Advice { action: :rest(@phase), until: none }
+  }
+
+  planned_end = @starts + plan.turns[@phase]
+  latest_end = min(planned_end + @extension(), @starts + plan.cycle)
+  thin_at = @thin_at() else Int.max_value() * 1us
+  if now >= thin_at { return @end(plan, now, :thinned_out) }
+  if now >= latest_end { return @end(plan, now, :out_of_time) }
+  if now >= planned_end {
+    return Advice { action: :extend(@phase), until: min(thin_at, latest_end) }
+  }
+
+  Advice { action: :keep(@phase), until: min(thin_at, planned_end) }
+}
+
+fn Model.extension(self) -> Duration {
+  others = @pasts[..@phase] + @pasts[@phase + 1..]
+  max(others.sum(past => (past.planned - past.length).micros()), 0) * 1us
+}
+
+// When the turn will have had its minimum, and every arrival at its queues will be a gap ago.
+fn Model.thin_at(self) -> Duration? {
+  phase = @phases[@phase]
+  if phase.queues.any(queue => @has_waiting(queue)) { return none }
+
+  var time = @starts + phase.minimum
+  for report in @reports {
+    if report.change > 0 and phase.queues.has(report.queue) {
+      time = max(time, report.time + phase.gap)
+    }
+  }
+
+  time
+}
+
+fn Model.end(edit self, plan: Plan, now: Duration, reason: Reason) -> Advice {
+  from = @phases[@phase]
+  measures = from.queues.map(queue => @measure(queue, now))
+  usage = Usage {
+    planned: plan.turns[@phase],
+    length: now - @starts,
+    used: measures.map(((used, _)) => used).max() else never,
+    needed: measures.map(((_, needed)) => needed).max() else never,
+  }
+
+  @remember(@phase, plan, usage.length, usage.needed, now)
+
+  var skipped = List<Size>(), next = (@phase + 1) % @phases.size
+  while not @phases[next].queues.any(queue => @has_waiting(queue)) {
+    @remember(next, plan, 0s, 0s, now)
+    skipped.push(next)
+    next = (next + 1) % @phases.size
+  }
+
+  ending = Ending { phase: @phase, reason, usage, next, skipped }
+  @phase = next
+  @is_serving = false
+  @starts = now + (from.changeover_to.get(next) else from.changeover)
+  Advice { action: :end(ending), until: @starts }
+}
+
+// The time that one queue has used in this turn, and the time that it needed.
+fn Model.measure(self, queue: Str, now: Duration) -> (Duration, Duration) {
+  var used = 0s, since = @starts, departed = 0
+  for at in @reports_before_turn..=@reports.size {
+    time = @reports.get(at)?.time else now
+    if count_in(@reports[..at], queue) > 0 { used += time - since }
+    since = time
+  }
+
+  for report in @reports[@reports_before_turn..] {
+    if report.queue == queue and report.change < 0 { departed += 1 }
+  }
+
+  (used, used * (departed + count_in(@reports, queue)) / max(departed, 1))
+}
+
+// The new load is the mean of the old one over three cycles and of the work since the last turn.
+fn Model.remember(
+  edit self,
+  phase: Size,
+  plan: Plan,
+  length: Duration,
+  needed: Duration,
+  now: Duration,
+) {
+  past = @pasts[phase]
+  before = plan.cycle.micros() * 3
+  since = (now - past.ended).micros()
+  load = (past.load * before + min(needed.micros(), since) * million) / (before + since)
+  @pasts[phase] = Past { load, planned: plan.turns[phase], length, ended: now }
+}
+
+// Up to five phases, which often share queues and have a changeover that depends on the next.
+fn random_phases(edit rng: random.Rng, unit: Duration) -> List<Phase> {
+  count = 1 + rng.below(5)
+  var phases = List<Phase>()
+  for at in 0..count {
+    var phase = Phase {
+      queues: [roads[at]],
+      minimum: (1 + rng.below(6)) * unit,
+      changeover: rng.below(6) * unit,
+      gap: rng.below(12) * unit,
+    }
+
+    while rng.below(3) == 0 { phase.queues.push(roads[rng.below(roads.size)]) }
+    to = rng.below(count)
+    if to != at { phase.changeover_to[to] = rng.below(9) * unit }
+    phases.push(phase)
+  }
+
+  phases
+}
+
+// With a unit of a microsecond, times often tie and every rounding shows.
+test "every piece of advice and every load agrees with a slow model" (seed: Int, is_tiny: Bool) {
+  unit = if is_tiny { 1us } else { 1s }
+  var rng = random.new(seed)
+  phases = random_phases(edit rng, unit)
+  queues = phases.flat_map(phase => phase.queues)
+  var controller = Controller.new(phases, (70 + rng.below(60)) * unit), model = Model.new(phases)
+  var now = 0s, until: Duration? = none
+
+  // Some runs keep their queues nearly empty, and in others they build up.
+  departures_in_ten = 4 + rng.below(6)
+  for _ in 0..200 {
+    now = match rng.below(20) {
+      0 => now + 200 * unit
+      1 | 2 => max(now, until else now)
+      3 => max(now, (until else now) - 1us)
+      else => now + rng.below(3) * unit
+    }
+
+    if rng.below(2) == 0 {
+      queue = queues[rng.below(queues.size)]
+      change = if model.has_waiting(queue) and rng.below(10) < departures_in_ten { -1 } else { 1 }
+      if change < 0 { controller.depart(queue, now) } else { controller.arrive(queue, now) }
+      model.reports.push(Report { queue, time: now, change })
+      continue
+    }
+
+    expected = model.advance(controller.plan, now)
+    expect controller.advance(now) == expected
+    for at, past in model.pasts { expect controller.load(at) == F64(past.load) / F64(million) }
+    until = expected.until
+  }
+}
