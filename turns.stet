@@ -79,6 +79,7 @@ pub type Controller {
 // it was made, so it begins with the longest changeover that leads to the first phase.
 pub fn Controller.new(take phases: List<Phase>, longest_cycle: Duration) -> Controller
     fails SetupError {
+  claim never panics
   claim succeeds == is_workable(old phases, longest_cycle)
   claim if succeeds { identical(result.layout.phases, old phases) }
   claim if succeeds {

@@ -224,3 +224,34 @@ test "a changeover of no time still takes a call to end and a call to start" {
   expect machine.serving() is none
   expect machine.advance(9s).action == :start(1)
 }
+
+test "a gap that never runs out leaves a turn to end when its time is up" {
+  var bridge = started([Phase { ..east, gap: (1 << 60) * 1us }, west], ["west"])
+  bridge.pass("east", 5s)
+  expect bridge.advance(10s) == Advice { action: :keep(0), until: 11s }
+  expect bridge.end_at(11s).reason == :out_of_time
+}
+
+test "a turn that thins out just as its time is up counts as thinned out" {
+  var bridge = started([east, west], ["east", "west"])
+  bridge.depart("east", 11s)
+  expect bridge.end_at(11s).reason == :thinned_out
+}
+
+test "a turn can be measured and a cycle planned after thousands of years" {
+  late = (1 << 59) * 1us
+  var bridge = started([east, west], ["east", "east", "east", "west"])
+  expect bridge.end_at(late).usage.needed == (1 << 60) * 1us
+  expect bridge.advance(late + 4s).action == :start(1)
+  bridge.depart("west", late + 4s)
+  expect bridge.end_at(late + 9s).next == 0
+  expect bridge.plan.turns == [107s, 5s]
+}
+
+test "a thousand phases can be skipped at once" {
+  phases = List.filled_by(1002, at => Phase { ..east, queues: ["{at}"] })
+  var machine = Controller.new(phases, 24h)
+  machine.arrive("1001", 0s)
+  expect machine.advance(4s).action == :start(0)
+  expect machine.end_at(9s).skipped == List.filled_by(1000, at => Size(at + 1))
+}
