@@ -12,16 +12,19 @@
 5. Planned turns and changeovers add up exactly to the cycle.
 6. No turn can keep the others waiting forever, however busy it is.
 7. More load never means a shorter cycle, and a busier phase never gets less of the time above the minimums.
+8. A plan is made from the phases' loads, and doesn't change during a turn.
+9. Time never goes back: a call that's earlier than an accepted one is refused.
 
 ## Other rules
 - A new controller serves nobody for the longest changeover that leads to the first phase, since it can't know who was being served before. Then the first phase starts, even if it's empty.
-- A minimum has to be above zero. A changeover or a gap may be zero, but not negative.
-- The minimums and changeovers of a cycle that skips nothing have to fit in `longest_cycle`.
+- The changeovers that have to fit in `longest_cycle` are those of a cycle that skips nothing.
 - A switch that skips phases takes the one changeover from the old phase to the new, and none for those in between.
-- A call is refused if its time is earlier than the last call's, if it names an unknown queue, or if it reports a departure from an empty queue. Equal times are fine.
+- A call that has both an early time and a bad queue is refused for its time.
 - A departure is accepted outside its queue's turn.
 - A turn's time counts from its start, so one that has rested past its time ends as soon as someone else arrives.
+- A turn that has both thinned out and run out of time ends as `:thinned_out`.
+- Those who are left behind are timed at the pace of that turn's departures. If nobody departed, each counts for as long as the queue was occupied in that turn.
 - An extension is at most what the other phases left unused in their latest turns, less what they ran over. A skipped turn is wholly unused.
-- The plan changes only when the order goes back around the list, so it stands still while the server rests.
+- The plan and the loads stand still while the server rests.
 - A skipped phase's load fades, and no phase's load counts as more than all of the time.
 - With no load at all, the time above the minimums is shared evenly. Microseconds that don't divide go to the busiest phase, or the first of those that tie.

@@ -65,18 +65,32 @@ Call `advance` on a regular tick, or else after each report and at `until`. A la
 
 ## What's proved
 These hold for any phases, reports and times. They're about the advice, so they depend on your reporting truly and following it.
-- Only one phase is served at a time: a turn starts only after the one before it has ended.
-- Every changeover gets the full duration that you gave for that pair of phases.
-- A started turn gets its minimum, and all of its planned time while it has someone waiting.
-- A phase with someone waiting is never skipped. When a turn ends, the next goes to the nearest phase in the order that has someone.
-- A turn that has lasted a whole planned cycle ends at the next `advance`, if it's keeping anyone waiting.
-- Planned turns and changeovers add up exactly to the cycle, which is never over `longest_cycle`.
-- A higher total load never gives a shorter cycle, and a busier phase never gets less of the time above the minimums. Measuring the loads is only tested.
-- A report changes its own queue's count by one, and no other. A call that's refused changes nothing.
 
-[rules.stet](rules.stet) has the exact statements about turns, and [planning.stet](planning.stet) those about plans.
+**Turns** ([rules.stet](rules.stet) has the exact statements)
+- Only one phase is served at a time: a turn starts only after the one before it has ended.
+- Every changeover gets the full duration that you gave for that pair of phases, and the first `advance` after that starts the turn.
+- A started turn gets its minimum. While it has someone waiting, it gets all of the time that was planned for it when it started.
+- A phase with someone waiting is never skipped. When a turn ends, the next goes to the nearest phase in the order that has someone, and `skipped` lists just the phases in between, in order. So nobody waits through a whole round without their phase having a turn.
+- A turn rests just when nobody is waiting whom it can't serve. Otherwise, once it has lasted a whole planned cycle, it ends at the next `advance`.
+- `:keep` is only said within the planned turn, and `:extend` and `:out_of_time` only once that's over. `:thinned_out` is only said of a phase with empty queues. An ending's `usage.planned` and `usage.length` are the turn's own.
+- Only a rest has no `until`. In a changeover it's the changeover's end. In a turn it's never in the past, nor more than a planned cycle after the turn's start.
+
+**Plans** ([planning.stet](planning.stet))
+- Planned turns and changeovers add up exactly to the cycle, which is never over `longest_cycle`.
+- The first plan is for no load. A new one is made each time that the order goes back around the list, from what `load` reports at that moment, and at no other time.
+- The cycle is the one that the formula above gives for those loads, to the microsecond. Each phase gets its minimum, and at least its proportion of the rest, rounded down.
+- So a higher total load never gives a shorter cycle, and a busier phase never gets less of the time above the minimums. Below `longest_cycle`, each turn's share of the cycle is at least its load.
+- A load changes only when a turn ends. That it measures the real traffic is only tested.
+
+**Calls** ([turns.stet](turns.stet), [layout.stet](layout.stet))
+- `Controller.new` accepts just the layouts that have a phase, whose phases each have a queue, a minimum above zero, no negative time and a `changeover_to` that only names other phases, and whose minimums and changeovers fit in `longest_cycle`.
+- A call is refused just when its time is earlier than that of an accepted call (or than zero), it names a queue that no phase has, or it reports a departure from an empty queue. The error says which of those it was, and the call changes nothing.
+- A report changes its own queue's count by one, and no other. It never changes whose turn it is, or the plan.
+- `Controller.new` and `advance` never panic.
 
 ## What's only tested
-Which layouts are accepted, when arrivals count as thin, how long an extension is, the measurements, the cycle's formula and `until`. Simulated hours of work check that the plan follows a rush, that no backlog builds up at 90% load, and that an overloaded phase doesn't swamp a quiet one.
+- When arrivals count as thin, how long an extension is, the exact `until` in a turn, `usage.used`, `usage.needed` and the loads. [tests/model.tests](tests/model.tests) compares all of these with a slow model, on random layouts and reports.
+- `usage.saturation()`, who gets the microseconds that don't divide, that the opening changeover is no longer than it has to be, which `SetupError` a bad layout gets, and the errors' messages, with the queue or phase that they name.
+- How well it works. Simulated hours of work check that the plan follows a rush, that no backlog builds up at 90% load, and that an overloaded phase doesn't swamp a quiet one.
 
-A few things are checked at run time, and would panic if the package had a bug: that each phase's queues are known, that a turn which ends has a successor, and that its own times don't go back.
+One thing is checked at run time: `arrive` or `depart` would panic if a queue's count of arrivals or departures passed 2^56.
