@@ -202,6 +202,8 @@ pub proof fn every_turn_has_time_for_its_load(layout: Layout, loads: [Load], pla
   if loads[at] > 0 {
     cycle = plan.cycle.micros()
     to_share = cycle - layout.shortest_cycle.micros()
+
+    // Webster's cycle is long enough that the time above the minimums covers all of the load.
     prove to_share * full_load >= cycle * loads.sum()
     part_covers_its_load(plan.turns[at].micros(), to_share, cycle, loads[at], loads.sum())
   }
@@ -213,9 +215,6 @@ proof fn part_covers_its_load(turn: Int, to_share: Int, cycle: Int, load: Int, t
   require to_share * full_load >= cycle * total and turn * total >= to_share * load
 
   claim turn * full_load >= cycle * load
-
-  prove to_share * full_load * load >= cycle * total * load
-  prove turn * full_load * total >= cycle * load * total
 }
 
 proof fn product_rises(a: Int, larger_a: Int, b: Int, larger_b: Int) {

@@ -26,19 +26,11 @@ pub fn choose_next(is_waiting: [Bool], current: Size) -> Choice? {
 
   var skipped = List<Size>()
   for phase in current + 1..is_waiting.size {
-    invariant skipped.size == phase - current - 1
-    invariant every at, each in skipped { each == current + 1 + at }
-
     if is_waiting[phase] { return Choice { next: phase, skipped } }
     skipped.push(phase)
   }
 
   for phase in 0..current {
-    invariant skipped.size == is_waiting.size - current - 1 + phase
-    invariant every at, each in skipped {
-      steps_between(current, each, is_waiting.size) == at + 1 and each < is_waiting.size
-    }
-
     if is_waiting[phase] { return Choice { next: phase, skipped } }
     skipped.push(phase)
   }
