@@ -78,7 +78,7 @@ These hold for any phases, reports and times. They're about the advice, so they 
 **Plans** ([planning.stet](planning.stet))
 - Planned turns and changeovers add up exactly to the cycle, which is never over `longest_cycle`.
 - The first plan is for no load. A new one is made each time that the order goes back around the list, from what `load` reports at that moment, and at no other time.
-- The cycle is the one that the formula above gives for those loads, to the microsecond. Each phase gets its minimum, and at least its proportion of the rest, rounded down.
+- The cycle is the one that the formula above gives for those loads. Its 1.5 × changeovers is rounded down to a microsecond, and its result up. Each phase gets its minimum, and at least its proportion of the rest, rounded down.
 - So a higher total load never gives a shorter cycle, and a busier phase never gets less of the time above the minimums. Below `longest_cycle`, each turn's share of the cycle is at least its load.
 - A load changes only when a turn ends. That it measures the real traffic is only tested.
 
