@@ -8,9 +8,9 @@ const tools: List<Text> = ["drill", "mill", "tap"]
 
 type Machine { controller: Controller, rng: random.Rng, now: Duration = 0s }
 
-fn Machine.new(seed: Int, minimum: Duration = 4s) -> Machine {
+fn Machine.new(seed: Int, minimum: Duration = 4s, longest_cycle: Duration = 180s) -> Machine {
   phases = tools.map(tool => Phase { queues: [tool], minimum, changeover: 4s })
-  Machine { controller: Controller.new(phases, 180s), rng: random.new(seed) }
+  Machine { controller: Controller.new(phases, longest_cycle), rng: random.new(seed) }
 }
 
 // Each tool's load is a percentage of the machine's time. Returns the longest that each queue got.
@@ -63,6 +63,18 @@ test "the cycle follows a rush up and back down, and the time follows the busies
 
   _ = machine.run(1h, [5, 5, 5])
   expect machine.controller.plan.cycle < 45s
+}
+
+test "a short rush is soon forgotten, however long a cycle is allowed" {
+  var machine = Machine.new(1, longest_cycle: each(180s, 1h, 24h, forever))
+  _ = machine.run(1h, [5, 5, 5])
+  _ = machine.run(5m, [70, 70, 0])
+
+  // That's about fifty cycles, in which the mill gets no new work.
+  _ = machine.run(30m, [5, 0, 40])
+  plan = machine.controller.plan
+  expect (machine.controller.load(1) else never) < 0.01
+  expect plan.cycle < 90s and plan.turns[2] > plan.turns[1] * 3
 }
 
 // The longest cycle leaves 93% of the time for work.
