@@ -26,5 +26,6 @@
 - Those who are left behind are timed at the pace of that turn's departures. If nobody departed, each counts for as long as the queue was occupied in that turn.
 - An extension is at most what the other phases left unused in their latest turns, less what they ran over. A skipped turn is wholly unused.
 - The plan and the loads stand still while the server rests.
+- At each of a phase's turns or skips, its past keeps three quarters of its weight in the load, and never counts for more than three planned cycles. A new controller counts as having been idle before it was made.
 - A skipped phase's load fades, and no phase's load counts as more than all of the time.
 - With no load at all, the time above the minimums is shared evenly. Microseconds that don't divide go to the busiest phase, or the first of those that tie.

@@ -60,7 +60,7 @@ Call `advance` on a regular tick, or else after each report and at `until`. A la
 
 ## How it decides
 - **Ending.** A turn ends once it has had its minimum, its queues are empty and nobody has arrived for `gap`, or else when its time is up. It only ends if someone is waiting whom it can't serve.
-- **Measuring.** `usage.used` is how long the turn's busiest queue had someone in it. `usage.needed` adds the time that those left behind would have taken, and `usage.saturation()` is that over the planned turn. A phase's load is its needed time as a share of all time, averaged over about three cycles.
+- **Measuring.** `usage.used` is how long the turn's busiest queue had someone in it. `usage.needed` adds the time that those left behind would have taken, and `usage.saturation()` is that over the planned turn. A phase's load is its needed time as a share of all time, averaged over about the last three cycles as they really ran.
 - **Planning.** Each new cycle is (1.5 × changeovers + minimums) / (1 − total load), after Webster's formula, up to `longest_cycle`. Every phase gets its minimum, and the rest is shared in proportion to load.
 
 ## What's proved
@@ -91,6 +91,6 @@ These hold for any phases, reports and times. They're about the advice, so they 
 ## What's only tested
 - When arrivals count as thin, how long an extension is, the exact `until` in a turn, `usage.used`, `usage.needed` and the loads. [tests/model.tests](tests/model.tests) compares all of these with a slow model, on random layouts and reports.
 - `usage.saturation()`, who gets the microseconds that don't divide, that the opening changeover is no longer than it has to be, which `SetupError` a bad layout gets, and the errors' messages, with the queue or phase that they name.
-- How well it works. Simulated hours of work check that the plan follows a rush, that no backlog builds up at 90% load, and that an overloaded phase doesn't swamp a quiet one.
+- How well it works. Simulated hours of work check that the plan follows a rush, that no backlog builds up at 90% load, and that an overloaded phase doesn't swamp a quiet one. [tests/loads.tests](tests/loads.tests) checks how fast a load follows a change in the work, whatever `longest_cycle` is.
 
 One thing is checked at run time: `arrive` or `depart` would panic if a queue's count of arrivals or departures passed 2^56.

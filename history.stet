@@ -8,8 +8,12 @@ import ./usage { Usage }
 // A load is averaged over about this many cycles, so that one odd turn doesn't upset the plan.
 const cycles_remembered = 3
 
+type Span = Duration where it > 0s
+
 pub data History {
   load: Load = 0,
+  // The time that its load is an average over. A new phase counts as having always been idle.
+  span: Span = forever,
   // The planned time that its latest turn left over. It's negative if that turn ran long.
   unused: Duration = 0s,
   // When its latest turn ended, or was skipped.
@@ -21,7 +25,10 @@ pub fn History.record(edit self, usage: Usage, cycle: Duration, now: Duration) {
   require usage.needed >= 0s and cycle > 0s
 
   if now < @updated_at { panic("time doesn't go back") }
-  @load = updated_load(@load, usage.needed, now - @updated_at, cycle)
+  period = now - @updated_at
+  memory = memory_of(@span, cycle)
+  @load = updated_load(@load, memory, usage.needed, period)
+  @span = memory + period
   @unused = usage.planned - usage.length
   @updated_at = now
 }
@@ -39,15 +46,22 @@ pub fn spare_time(histories: [History], phase: Size) -> Duration {
   max(spare, 0s)
 }
 
+// How much time the old load still counts for. Dropping a part of the span each time leaves about
+// `cycles_remembered` real cycles, which can be far shorter than planned ones. The planned cycle is
+// only a limit, so that a long rest doesn't outweigh the work that follows it.
+fn memory_of(span: Span, cycle: Span) -> Span {
+  min(span - span / (cycles_remembered + 1), cycle * cycles_remembered)
+}
+
 // Folds in the work that built up over `period`, which counts in proportion to its length. The work
 // is capped at the period, so that one huge backlog can't squeeze the other phases for long.
-fn updated_load(load: Load, needed: Duration, period: Duration, cycle: Duration) -> Load {
-  require needed >= 0s and period >= 0s and cycle > 0s
+fn updated_load(load: Load, memory: Span, needed: Duration, period: Duration) -> Load {
+  require needed >= 0s and period >= 0s
 
   claim if needed == 0s { result <= load }
   claim if needed >= period { result >= load }
 
-  memory = i128(cycle.micros()) * cycles_remembered
+  past = i128(memory.micros())
   work = i128(min(needed, period).micros())
-  Int((memory * load + work * full_load) / (memory + period.micros()))
+  Int((past * load + work * full_load) / (past + period.micros()))
 }

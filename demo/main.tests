@@ -7,10 +7,10 @@ test "the demo prints a row for each period of the day" {
   expect stdout.out.utf8_lossy().lines()[2..] == [
     "              cars  cycle  main side gate  thinned out  extended  skipped  mean wait",
     "night          575    49s   16s  10s   6s          136         0       71         3s",
-    "morning rush  3455   120s   71s  22s  10s          301         6       62        16s",
-    "midday        7221    73s   35s  14s   7s         1505        16      538        10s",
-    "shift change  1582   120s   40s  22s  41s          171         3        2        24s",
-    "match ends    1497   120s   33s  62s   7s          153         1       61        18s",
+    "morning rush  3455   120s   72s  21s  10s          301         6       62        16s",
+    "midday        7221    72s   35s  13s   7s         1506        18      538        10s",
+    "shift change  1582   120s   40s  22s  41s          171         2        2        24s",
+    "match ends    1497   120s   32s  64s   7s          153         2       61        18s",
     "evening       2592    53s   22s   8s   6s          678        10      348         5s",
   ]
 }

@@ -11,7 +11,14 @@ const million = 1_000_000
 data Report { queue: Text, time: Duration, change: Int }
 
 // A phase's latest turn, which has no length if it was skipped.
-data Past { load: Int = 0, planned: Duration = 0s, length: Duration = 0s, ended: Duration = 0s }
+data Past {
+  load: Int = 0,
+  // The microseconds that the load is a mean over, once there's been a turn.
+  weight: Int? = none,
+  planned: Duration = 0s,
+  length: Duration = 0s,
+  ended: Duration = 0s,
+}
 
 type Model {
   phases: List<Phase>,
@@ -123,7 +130,8 @@ fn Model.measure(self, queue: Str, now: Duration) -> (Duration, Duration) {
   (used, used * (departed + count_in(@reports, queue)) / max(departed, 1))
 }
 
-// The new load is the mean of the old one over three cycles and of the work since the last turn.
+// The new load is the mean of the old one and of the work since the last turn. The old one keeps
+// three quarters of its weight, up to three planned cycles.
 fn Model.remember(
   edit self,
   phase: Size,
@@ -133,10 +141,17 @@ fn Model.remember(
   now: Duration,
 ) {
   past = @pasts[phase]
-  before = plan.cycle.micros() * 3
+  most = plan.cycle.micros() * 3
+  before = past.weight.map(weight => min((weight * 3).ceil_div(4), most)) else most
   since = (now - past.ended).micros()
   load = (past.load * before + min(needed.micros(), since) * million) / (before + since)
-  @pasts[phase] = Past { load, planned: plan.turns[phase], length, ended: now }
+  @pasts[phase] = Past {
+    load,
+    weight: before + since,
+    planned: plan.turns[phase],
+    length,
+    ended: now,
+  }
 }
 
 // Up to five phases, which often share queues and have a changeover that depends on the next.
