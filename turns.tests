@@ -255,3 +255,10 @@ test "a thousand phases can be skipped at once" {
   expect machine.advance(4s).action == :start(0)
   expect machine.end_at(9s).skipped == List.filled_by(1000, at => Size(at + 1))
 }
+
+test "many busy queues don't make each call slow, even if another phase shares them" {
+  names = List.filled_by(100_000, at => "order {at}")
+  crowded = Phase { ..east, queues: names }
+  var machine = started([crowded, each(west, crowded)], names.map(name => name[..]))
+  for second in 5..10 { expect machine.advance(second * 1s).action == :rest(0) }
+}
