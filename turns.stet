@@ -289,7 +289,7 @@ fn Controller.has_waiting(self, phase: Phase) -> Bool {
 fn Controller.is_wanted_elsewhere(self) -> Bool {
   claim result == keeps_someone_waiting(self)
 
-  served = @layout.phases[@phase].queues
+  served = Set.of(@layout.phases[@phase].queues)
   @layout.phases.any(
     phase => phase.queues.any(name => @queues.has_waiting(name) and not served.has(name))
   )
