@@ -1,8 +1,12 @@
 # Notes
 
 ## Open questions
+- **Does a changeover still count once another turn has come in between?** We say no: it's only between one turn and the very next. If a to c takes 40s, a short turn for b can let c start 17s after a ended. That suits tool changes, but not a junction that needs the time to clear. The alternative is to hold each start until every earlier phase's changeover to it has passed.
 - **Is a phase skipped if someone reaches it after the changeover past it has begun?** We say no. The next phase is chosen when a turn ends, and a changeover is never redirected, so the latecomer is served the next time around.
-- **Does a cycle have to last as long as its plan?** We say no. The plan adds up exactly, but a real cycle is shorter when turns end early or are skipped, and longer when nobody else is waiting. So two controllers won't stay in step with each other.
+- **Does a cycle have to last as long as its plan?** We say no. The plan adds up exactly, but a real cycle can be shorter or longer, so two controllers won't stay in step with each other.
+- **Should `longest_cycle` limit a real wait?** We say no: it limits the plan and, while others wait, each turn. An extension can spend time from the cycle before, so with a limit of 120s a phase has waited 147s. A skip takes its `changeover_to` however long that is, even if going through the empty phase would be quicker. The alternative is to extend only on the current cycle's time, and to refuse a changeover that doesn't fit.
+- **Does a rest count as part of the turn?** We say yes. So after a long rest, a phase that has just filled up is cut off as soon as someone else arrives, and its `saturation()` can be in the hundreds. No load changes during the rest, so a lone phase's is always 0. The alternative is to time the turn from when someone else arrives, and to measure during a rest.
+- **Should those left behind count toward the load in every turn that leaves them?** We say yes, since it moves time toward a backlog. But with work that comes in batches, the loads can average 1.27 in total at a true 0.9, on a server that keeps up. The alternative is to count only the backlog's growth.
 
 ## Rules that must always hold
 1. Only one phase is served at a time.

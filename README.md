@@ -35,7 +35,7 @@ fn main() {
 
 [demo/main.stet](demo/main.stet) runs a whole day at a junction, and prints how the plan follows the traffic.
 
-A phase is known by its position in the list, which is also the order of the turns. A queue may be in several phases. If a changeover depends on which phase is next, add `changeover_to: Map.of_pairs([(2, 40s)])`.
+A phase is known by its position in the list, which is also the order of the turns. A queue may be in several phases. If a changeover depends on which phase is next, add `changeover_to: Map.of_pairs([(2, 40s)])`. A changeover only applies between one turn and the very next. `longest_cycle` limits the plan, and a real cycle or wait can be longer (see [NOTES.md](NOTES.md)).
 
 The package never reads a clock. `now` is the time since the controller was made, so in a live program pass `Clock.monotonic() - started`, and not the wall clock, which can jump.
 
@@ -68,7 +68,7 @@ These hold for any phases, reports and times. They're about the advice, so they 
 
 **Turns** ([rules.stet](rules.stet) has the exact statements)
 - Only one phase is served at a time: a turn starts only after the one before it has ended.
-- Every changeover gets the full duration that you gave for that pair of phases, and the first `advance` after that starts the turn.
+- Every changeover gets the full duration that you gave for the switch from one turn to the very next, and the first `advance` after that starts the turn.
 - A started turn gets its minimum. While it has someone waiting, it gets all of the time that was planned for it when it started.
 - A phase with someone waiting is never skipped. When a turn ends, the next goes to the nearest phase in the order that has someone, and `skipped` lists just the phases in between, in order. So nobody waits through a whole round without their phase having a turn.
 - A turn rests just when nobody is waiting whom it can't serve. Otherwise, once it has lasted a whole planned cycle, it ends at the next `advance`.

@@ -141,7 +141,8 @@ spec fn does_no_harm(before: Controller, after: Controller) -> Bool {
   }
 }
 
-// Nobody is let in while another phase is being served, or while it may still be clearing.
+// Nobody is let in while another phase is being served, or while the last one may still be
+// clearing.
 spec fn is_safe_switch(before: Controller, after: Controller) -> Bool {
   served = after.serving() else return true
   match before.stage {
