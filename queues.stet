@@ -17,7 +17,13 @@ ReportError is Shown {
   }
 }
 
-type Queue { waiting: Size = 0, last_arrival: Duration? = none, meter: Meter = Meter {} }
+type Queue {
+  waiting: Size = 0,
+  last_arrival: Duration? = none,
+  // Whether it's one of the queues of the latest turn to start.
+  is_served: Bool = false,
+  meter: Meter = Meter {},
+}
 
 // What a queue has done since its latest turn started.
 type Meter {
@@ -26,6 +32,8 @@ type Meter {
   busy: Duration = 0s,
   read_at: Duration = 0s,
 }
+
+fn Queue.is_held_up(self) -> Bool { @waiting > 0 and not @is_served }
 
 fn Queue.busy_by(self, now: Duration) -> Duration {
   if @waiting > 0 { @meter.busy + (now - @meter.read_at) } else { @meter.busy }
@@ -37,7 +45,12 @@ fn Queue.run_meter(edit self, now: Duration) {
   @meter.read_at = now
 }
 
-pub type Queues { by_name: Map<Text, Queue> }
+pub type Queues {
+  by_name: Map<Text, Queue>,
+  // How many queues are held up. It's kept so that a report needn't look at every queue.
+  held_up: Size = 0,
+}
+  claim @held_up == @by_name.values().count(queue => queue.is_held_up())
 
 pub fn Queues.new(names: [Text]) -> Queues {
   claim every name: Text {
@@ -54,6 +67,13 @@ pub fn Queues.waiting(self, name: Str) -> Size? { @by_name.get(name)?.waiting }
 
 pub fn Queues.has_waiting(self, name: Str) -> Bool { @waiting(name) is some(count) and count > 0 }
 
+// Whether someone is waiting in a queue that the latest turn to start doesn't serve.
+pub fn Queues.is_any_held_up(self) -> Bool {
+  claim result == any name: Text { @has_waiting(name) and not @is_served(name) }
+
+  @held_up > 0
+}
+
 // When someone last joined any of these queues, or none if nobody ever has.
 pub fn Queues.last_arrival(self, names: [Text]) -> Duration? {
   names.filter_map(name => @by_name.get(name)?.last_arrival).max()
@@ -67,6 +87,7 @@ pub fn Queues.arrive(edit self, name: Str, now: Duration) fails ReportError {
   queue.run_meter(now)
   queue.waiting += 1
   queue.last_arrival = now
+  if queue.waiting == 1 and not queue.is_served { @held_up += 1 }
 }
 
 pub fn Queues.depart(edit self, name: Str, now: Duration) fails ReportError {
@@ -83,18 +104,25 @@ pub fn Queues.depart(edit self, name: Str, now: Duration) fails ReportError {
   queue.run_meter(now)
   queue.waiting -= 1
   queue.meter.departed += 1
+  if queue.waiting == 0 and not queue.is_served { @held_up -= 1 }
 }
 
-pub fn Queues.start_measuring(edit self, names: [Text], now: Duration) {
+// Serves just these queues from now on, and starts measuring them.
+pub fn Queues.start_turn(edit self, names: [Text], now: Duration) {
   claim every name: Text { @waiting(name) == (old self).waiting(name) }
+  claim every name: Text { @is_served(name) == names.has(name) }
 
+  for _, edit queue in @by_name { queue.is_served = false }
   for name in names {
     edit queue = @by_name.get(name) else panic("every phase's queues are known")
+    queue.is_served = true
     queue.meter = Meter { read_at: now }
   }
+
+  @held_up = @by_name.count((_, queue) => queue.is_held_up())
 }
 
-// Returns the time that these queues have used since `start_measuring`, and the time they needed.
+// Returns the time that these queues have used since `start_turn`, and the time they needed.
 // They're served side by side, so each is that of the busiest, and not their sum.
 pub fn Queues.measure(self, names: [Text], now: Duration) -> (Duration, Duration) {
   claim 0s <= result.0 and 0s <= result.1
@@ -110,10 +138,15 @@ pub fn Queues.measure(self, names: [Text], now: Duration) -> (Duration, Duration
   (used, needed)
 }
 
-// One queue's count has changed by this much, and no other has changed.
+pub spec fn Queues.is_served(self, name: Str) -> Bool {
+  @by_name.get(name) is some(queue) and queue.is_served
+}
+
+// One queue's count has changed by this much, and no other has changed. The same ones are served.
 pub spec fn Queues.differs_by(self, before: Queues, name: Str, change: Int) -> Bool {
   before.waiting(name) is some(was)
     and @waiting(name) is some(count)
     and count == was + change
-    and every other: Text { other == name or @waiting(other) == before.waiting(other) }
+    and (every other: Text { other == name or @waiting(other) == before.waiting(other) })
+    and every other: Text { @is_served(other) == before.is_served(other) }
 }

@@ -28,7 +28,7 @@ test "the last arrival is the latest among the queues that are asked about" {
 test "only the time with someone waiting since the turn started is measured" {
   var queues = Queues.new(["east", "west"])
   queues.arrive("east", 0s)
-  queues.start_measuring(["east", "west"], 10s)
+  queues.start_turn(["east", "west"], 10s)
   queues.depart("east", 12s)
   queues.arrive("east", 15s)
   queues.depart("east", 17s)
@@ -37,6 +37,24 @@ test "only the time with someone waiting since the turn started is measured" {
   for _ in 0..3 { queues.arrive("west", 20s) }
   queues.depart("west", 23s)
   expect queues.measure(["east", "west"], 23s) == (4s, 9s)
+}
+
+test "a queue is held up while it has someone and the turn doesn't serve it" {
+  var queues = Queues.new(["east", "west", "north"])
+  queues.arrive("east", 0s)
+  queues.start_turn(["east", "east"], 0s)
+  queues.arrive("east", 1s)
+  expect not queues.is_any_held_up()
+
+  for name in ["west", "west", "north"] { queues.arrive(name, 2s) }
+  for name in ["west", "north", "west"] {
+    expect queues.is_any_held_up()
+    queues.depart(name, 3s)
+  }
+
+  expect not queues.is_any_held_up()
+  queues.start_turn(["west"], 4s)
+  expect queues.is_any_held_up()
 }
 
 test "a refusal says why" {

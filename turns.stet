@@ -67,6 +67,11 @@ pub type Controller {
   claim every queue: Text {
     (@queues.waiting(queue) is not none) == has_queue(@layout.phases, queue)
   }
+  claim if @stage is :turn {
+    every queue: Text {
+      @queues.is_served(queue) == @layout.phases[@phase].queues.has(queue)
+    }
+  }
   claim every pub method {
     identical(@layout, old @layout) and @latest_time >= old @latest_time
   }
@@ -197,7 +202,7 @@ fn Controller.advance_changeover(edit self, length: Duration) -> Advice {
     return Advice { action: :wait, until: @stage_began + length }
   }
 
-  @queues.start_measuring(@layout.phases[@phase].queues, @latest_time)
+  @queues.start_turn(@layout.phases[@phase].queues, @latest_time)
   @stage = :turn
   @stage_began = @latest_time
   Advice { action: :start(@phase), until: @stage_began + @layout.phases[@phase].minimum }
@@ -287,10 +292,7 @@ fn Controller.has_waiting(self, phase: Phase) -> Bool {
 // Whether someone is waiting whom the current phase can't serve. Switching for someone that it
 // shares with another phase would only lose time.
 fn Controller.is_wanted_elsewhere(self) -> Bool {
-  claim result == keeps_someone_waiting(self)
+  claim if @stage is :turn { result == keeps_someone_waiting(self) }
 
-  served = Set.of(@layout.phases[@phase].queues)
-  @layout.phases.any(
-    phase => phase.queues.any(name => @queues.has_waiting(name) and not served.has(name))
-  )
+  @queues.is_any_held_up()
 }
