@@ -14,7 +14,7 @@ pub data History {
   load: Load = 0,
   // The time that its load is an average over. A new phase counts as having always been idle.
   span: Span = forever,
-  // The planned time that its latest turn left over. It's negative if that turn ran long.
+  // The planned time that its latest turn left over. It's negative if that turn's clock ran long.
   unused: Duration = 0s,
   // When its latest turn ended, or was skipped.
   updated_at: Duration = 0s,
@@ -29,7 +29,7 @@ pub fn History.record(edit self, usage: Usage, cycle: Duration, now: Duration) {
   memory = memory_of(@span, cycle)
   @load = updated_load(@load, memory, usage.needed, period)
   @span = memory + period
-  @unused = usage.planned - usage.length
+  @unused = usage.planned - (usage.length - usage.rested)
   @updated_at = now
 }
 

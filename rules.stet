@@ -26,6 +26,17 @@ spec fn changes_one_count(before: Controller, after: Controller, queue: Str, cha
     }
 }
 
+// A turn's clock starts from zero in the call that leaves it keeping someone waiting, and runs on
+// for as long as it does.
+spec fn keeps_the_clock(before: Controller, after: Controller) -> Bool {
+  if not is_clock_running(after) { return true }
+  after.clock_began == if is_clock_running(before) { before.clock_began } else { after.latest_time }
+}
+
+spec fn is_clock_running(controller: Controller) -> Bool {
+  controller.stage is :turn and keeps_someone_waiting(controller)
+}
+
 spec fn follows_the_rules(
   before: Controller,
   now: Duration,
@@ -33,6 +44,7 @@ spec fn follows_the_rules(
   after: Controller,
 ) -> Bool {
   elapsed = now.micros() - before.stage_began.micros()
+  clock = now.micros() - before.clock_began.micros()
   stays = is_same_stage(before, after) and is_same_plan(before, after)
   match before.stage {
     // A changeover lasts for its full duration, and then the turn that it leads to starts.
@@ -46,20 +58,21 @@ spec fn follows_the_rules(
     :turn => match action {
       :wait | :start(_) => false
       :rest(phase) => phase == before.phase and stays and not keeps_someone_waiting(before)
-      // While it keeps someone waiting, a turn can't outlast the cycle.
+      // A turn's clock can't outlast the cycle.
       :keep(phase) | :extend(phase) => {
-        phase == before.phase and stays and elapsed < before.plan.cycle.micros()
+        phase == before.phase and stays and clock < before.plan.cycle.micros()
       }
-      :end(ending) => may_end(before, elapsed) and hands_over(before, now, ending, after)
+      :end(ending) => may_end(before, elapsed, clock) and hands_over(before, now, ending, after)
     }
   }
 }
 
-// A turn always gets its minimum, and all of its planned time if it has someone to serve.
-spec fn may_end(controller: Controller, elapsed: Int) -> Bool {
+// A turn always gets its minimum, and all of its planned time by its clock if it has someone to
+// serve.
+spec fn may_end(controller: Controller, elapsed: Int, clock: Int) -> Bool {
   phase = controller.layout.phases[controller.phase]
   elapsed >= phase.minimum.micros()
-    and (is_empty(controller, phase) or elapsed >= controller.plan.turns[controller.phase].micros())
+    and (is_empty(controller, phase) or clock >= controller.plan.turns[controller.phase].micros())
 }
 
 // Service stops, and the changeover for the switch that's really being made begins now.
@@ -103,7 +116,7 @@ spec fn skips_nobody(controller: Controller, ending: Ending) -> Bool {
 
 // Each action is only given in the case that its name describes.
 spec fn is_truthful(controller: Controller, now: Duration, action: Action) -> Bool {
-  is_overtime = now.micros() - controller.stage_began.micros()
+  is_overtime = now.micros() - controller.clock_began.micros()
     >= controller.plan.turns[controller.phase].micros()
   match action {
     :wait | :start(_) | :rest(_) => true
@@ -121,16 +134,17 @@ spec fn is_truthful(controller: Controller, now: Duration, action: Action) -> Bo
 spec fn describes_the_turn(controller: Controller, now: Duration, usage: Usage) -> Bool {
   usage.planned == controller.plan.turns[controller.phase]
     and usage.length == now - controller.stage_began
+    and usage.rested == controller.clock_began - controller.stage_began
 }
 
-// A caller who sleeps until `until` is woken as a changeover ends, and before a turn outlasts the
-// cycle. Only a rest, which keeps nobody waiting, lets it sleep for good.
+// A caller who sleeps until `until` is woken as a changeover ends, and before a turn's clock
+// outlasts the cycle. Only a rest, which keeps nobody waiting, lets it sleep for good.
 spec fn wakes_in_time(after: Controller, advice: Advice) -> Bool {
   until = advice.until else return advice.action is :rest(_)
   match after.stage {
     :changeover(length) => until == after.stage_began + length
     :turn => advice.action is not :rest(_)
-      and after.latest_time <= until <= after.stage_began + after.plan.cycle
+      and after.latest_time <= until <= after.clock_began + after.plan.cycle
   }
 }
 

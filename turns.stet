@@ -58,11 +58,14 @@ pub type Controller {
   phase: Size,
   stage: Stage,
   stage_began: Duration,
+  // When the turn's clock last started. It runs while someone is waiting whom the turn can't serve.
+  clock_began: Duration,
   latest_time: Duration,
 }
   claim @phase < @layout.phases.size and @histories.size == @layout.phases.size
   claim fits(@plan, @layout)
   claim 0s <= @stage_began <= @latest_time
+  claim if @stage is :turn { @stage_began <= @clock_began <= @latest_time }
   claim every history in @histories { history.updated_at <= @latest_time }
   claim every queue: Text {
     (@queues.waiting(queue) is not none) == has_queue(@layout.phases, queue)
@@ -78,6 +81,7 @@ pub type Controller {
   claim every pub method except [advance] {
     is_same_stage(old self, self) and is_same_plan(old self, self)
   }
+  claim every pub method { keeps_the_clock(old self, self) }
   claim every pub method { does_no_harm(old self, self) }
 
 // No plan will be longer than longest_cycle. The controller can't know who was being served before
@@ -106,6 +110,7 @@ pub fn Controller.new(take phases: List<Phase>, longest_cycle: Duration) -> Cont
     phase: 0,
     stage: :changeover(opening),
     stage_began: 0s,
+    clock_began: 0s,
     latest_time: 0s,
   }
 }
@@ -152,7 +157,9 @@ pub fn Controller.arrive(edit self, queue: Str, now: Duration) fails ReportError
   claim if succeeds { @latest_time == now }
 
   if now < @latest_time { fail :time_went_back }
+  was_wanted = @is_wanted_elsewhere()
   @queues.arrive(queue, now)
+  if not was_wanted and @is_wanted_elsewhere() { @clock_began = now }
   @latest_time = now
 }
 
@@ -177,8 +184,8 @@ pub fn Controller.depart(edit self, queue: Str, now: Duration) fails ReportError
   @latest_time = now
 }
 
-// Says what to do now, and takes it as done. Turns only start and end in this call, and are timed
-// from it, so calling it late never cuts a turn or a changeover short.
+// Says what to do now, and takes it as done. Turns and changeovers only start and end in this call,
+// so calling it late never cuts one short.
 pub fn Controller.advance(edit self, now: Duration) -> Advice fails ReportError {
   claim never panics
   claim if now < old @latest_time { fails :time_went_back } else { succeeds }
@@ -205,6 +212,7 @@ fn Controller.advance_changeover(edit self, length: Duration) -> Advice {
   @queues.start_turn(@layout.phases[@phase].queues, @latest_time)
   @stage = :turn
   @stage_began = @latest_time
+  @clock_began = @latest_time
   Advice { action: :start(@phase), until: @stage_began + @layout.phases[@phase].minimum }
 }
 
@@ -221,15 +229,19 @@ fn Controller.advance_turn(edit self) -> Advice {
   longest = min(planned + spare_time(@histories, @phase), @plan.cycle)
   thins_out = @thins_out_after()
   if thins_out is some(length) and @elapsed() >= length { return @end_turn(:thinned_out) }
-  if @elapsed() >= longest { return @end_turn(:out_of_time) }
+  if @clock() >= longest { return @end_turn(:out_of_time) }
 
-  (action, limit) = if @elapsed() < planned {
+  (action, limit) = if @clock() < planned {
     (Action.keep(@phase), planned)
   } else {
     (Action.extend(@phase), longest)
   }
 
-  Advice { action, until: @stage_began + min(limit, thins_out else limit) }
+  runs_out = @clock_began + limit
+  Advice {
+    action,
+    until: if thins_out is some(length) { min(runs_out, @stage_began + length) } else { runs_out },
+  }
 }
 
 // How long the turn is worth keeping if nobody else arrives, or none while it has someone to serve.
@@ -241,6 +253,8 @@ fn Controller.thins_out_after(self) -> Duration? {
 }
 
 fn Controller.end_turn(edit self, reason: Reason) -> Advice {
+  proved require @stage is :turn
+
   claim result.action is :end(ending)
     and hands_over(old self, old @latest_time, ending, self)
     and ending.reason == reason
@@ -278,10 +292,18 @@ fn Controller.end_turn(edit self, reason: Reason) -> Advice {
 
 fn Controller.measure_turn(self) -> Usage {
   (used, needed) = @queues.measure(@layout.phases[@phase].queues, @latest_time)
-  Usage { planned: @plan.turns[@phase], length: @elapsed(), used, needed }
+  Usage {
+    planned: @plan.turns[@phase],
+    length: @elapsed(),
+    rested: @clock_began - @stage_began,
+    used,
+    needed,
+  }
 }
 
 fn Controller.elapsed(self) -> Duration { @latest_time - @stage_began }
+
+fn Controller.clock(self) -> Duration { @latest_time - @clock_began }
 
 fn Controller.has_waiting(self, phase: Phase) -> Bool {
   claim result == not is_empty(self, phase)

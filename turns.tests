@@ -71,7 +71,7 @@ test "a shared queue is no reason to switch, but keeps its other phase from bein
   var junction = started([east, both, north], ["east"])
   expect junction.advance(20s).action == :rest(0)
   junction.arrive("north", 20s)
-  expect junction.end_at(20s).next == 1
+  expect junction.end_at(27s).next == 1
 }
 
 test "a single phase is served for good" {
@@ -200,6 +200,15 @@ test "a busy turn is extended by the time that the others left unused, once" {
 
   expect junction.advance(26s).action == :start(2)
   expect junction.end_at(33s).reason == :out_of_time
+}
+
+test "an extension after a rest goes by the turn's clock" {
+  var bridge = started([east, west], ["west"])
+  expect bridge.end_at(9s).reason == :thinned_out
+  expect bridge.advance(13s).action == :start(1)
+  bridge.arrive("east", 1h)
+  expect bridge.advance(1h + 7s) == Advice { action: :extend(1), until: 1h + 9s }
+  expect bridge.end_at(1h + 9s).reason == :out_of_time
 }
 
 test "a skipped turn's time can be spent too, until the arrivals thin out" {

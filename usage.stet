@@ -6,7 +6,10 @@ pub data Usage {
   planned: Duration,
   // How long the turn really lasted.
   length: Duration,
-  // How much of that its busiest queue had someone waiting.
+  // The time from its start to its clock's latest start. The clock only runs while someone is
+  // waiting whom the turn can't serve.
+  rested: Duration = 0s,
+  // How much of its length its busiest queue had someone waiting.
   used: Duration,
   // How long it would have taken to clear every queue, at the pace that each was served. It's more
   // than `used` if anyone was left behind.
@@ -17,8 +20,10 @@ pub fn skipped_turn(planned: Duration) -> Usage {
   Usage { planned, length: 0s, used: 0s, needed: 0s }
 }
 
-// How much of its planned time the turn needed. It's above 1 if the plan was too short.
-pub fn Usage.saturation(self) -> F64 { @needed.float_seconds() / @planned.float_seconds() }
+// How much of its planned time and its rest the turn needed. It's above 1 if they were too short.
+pub fn Usage.saturation(self) -> F64 {
+  @needed.float_seconds() / (@planned + @rested).float_seconds()
+}
 
 // If nobody departed, each of those who are left needs at least as long as the first has had.
 pub fn time_to_clear(busy: Duration, departed: Size, left: Size) -> Duration {

@@ -11,6 +11,11 @@ test "saturation is measured against the plan, however long the turn really was"
   expect Usage { planned: 10s, length: each(4s, 20s), used: 2s, needed: 4s }.saturation() == 0.4
 }
 
+test "a rest adds to the time that saturation is measured against" {
+  expect Usage { planned: 10s, length: 35s, rested: 30s, used: 20s, needed: 20s }.saturation()
+    == 0.5
+}
+
 test "a backlog too large to time needs the longest time that there is" {
   longest = (1 << 60) * 1us
   expect time_to_clear(1000h, each(0, 1), 1 << 50) == longest

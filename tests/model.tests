@@ -17,6 +17,7 @@ data Past {
   weight: Int? = none,
   planned: Duration = 0s,
   length: Duration = 0s,
+  rested: Duration = 0s,
   ended: Duration = 0s,
 }
 
@@ -52,12 +53,11 @@ fn Model.advance(edit self, plan: Plan, now: Duration) -> Advice {
     return Advice { action: :start(@phase), until: now + phase.minimum }
   }
 
-  if not roads.any(road => @has_waiting(road) and not phase.queues.has(road)) {
-    return Advice { action: :rest(@phase), until: none }
-  }
+  if not @holds_someone_up(@reports) { return Advice { action: :rest(@phase), until: none } }
 
-  planned_end = @starts + plan.turns[@phase]
-  latest_end = min(planned_end + @extension(), @starts + plan.cycle)
+  clock_start = @clock_start()
+  planned_end = clock_start + plan.turns[@phase]
+  latest_end = min(planned_end + @extension(), clock_start + plan.cycle)
   thin_at = @thin_at() else Int.max_value() * 1us
   if now >= thin_at { return @end(plan, now, :thinned_out) }
   if now >= latest_end { return @end(plan, now, :out_of_time) }
@@ -68,9 +68,23 @@ fn Model.advance(edit self, plan: Plan, now: Duration) -> Advice {
   Advice { action: :keep(@phase), until: min(thin_at, planned_end) }
 }
 
+// Whether these reports leave someone waiting whom the turn can't serve.
+fn Model.holds_someone_up(self, reports: [Report]) -> Bool {
+  roads.any(road => count_in(reports, road) > 0 and not @phases[@phase].queues.has(road))
+}
+
+// The time of the turn's latest report that found nobody held up, or else of the turn's start.
+fn Model.clock_start(self) -> Duration {
+  for at in reverse @reports_before_turn..@reports.size {
+    if not @holds_someone_up(@reports[..at]) { return @reports[at].time }
+  }
+
+  @starts
+}
+
 fn Model.extension(self) -> Duration {
   others = @pasts[..@phase] + @pasts[@phase + 1..]
-  max(others.sum(past => (past.planned - past.length).micros()), 0) * 1us
+  max(others.sum(past => (past.planned + past.rested - past.length).micros()), 0) * 1us
 }
 
 // When the turn will have had its minimum, and every arrival at its queues will be a gap ago.
@@ -94,15 +108,16 @@ fn Model.end(edit self, plan: Plan, now: Duration, reason: Reason) -> Advice {
   usage = Usage {
     planned: plan.turns[@phase],
     length: now - @starts,
+    rested: @clock_start() - @starts,
     used: measures.map(((used, _)) => used).max() else never,
     needed: measures.map(((_, needed)) => needed).max() else never,
   }
 
-  @remember(@phase, plan, usage.length, usage.needed, now)
+  @remember(@phase, plan, usage.length, usage.rested, usage.needed, now)
 
   var skipped = List<Size>(), next = (@phase + 1) % @phases.size
   while not @phases[next].queues.any(queue => @has_waiting(queue)) {
-    @remember(next, plan, 0s, 0s, now)
+    @remember(next, plan, 0s, 0s, 0s, now)
     skipped.push(next)
     next = (next + 1) % @phases.size
   }
@@ -137,6 +152,7 @@ fn Model.remember(
   phase: Size,
   plan: Plan,
   length: Duration,
+  rested: Duration,
   needed: Duration,
   now: Duration,
 ) {
@@ -150,6 +166,7 @@ fn Model.remember(
     weight: before + since,
     planned: plan.turns[phase],
     length,
+    rested,
     ended: now,
   }
 }

@@ -27,6 +27,8 @@ type Watcher {
   served: Size? = none,
   last_served: Size? = none,
   changed_at: Duration = 0s,
+  // Since when the turn has been keeping someone waiting, without a break.
+  held_since: Duration? = none,
   // The latest advice, unless there's been a report since.
   standing: Advice? = none,
   // How many turns have gone by since each occupied queue was last served.
@@ -75,7 +77,17 @@ fn Watcher.take_step(edit self, step: Step) {
     }
     :oversleep(seconds) => @now += seconds * 10s
   }
+
+  @watch_clock()
 }
+
+fn Watcher.watch_clock(edit self) {
+  is_holding =
+    @served is some(phase) and @waiting.any(queue => not @phases[phase].queues.has(queue))
+  @held_since = if is_holding { @held_since else @now } else { none }
+}
+
+fn Watcher.clock(self) -> Duration { @now - (@held_since else panic("nobody is kept waiting")) }
 
 fn Watcher.watch(edit self) {
   advice = @controller.advance(@now)
@@ -83,7 +95,7 @@ fn Watcher.watch(edit self) {
     :wait => { expect @served is none }
     :start(phase) => @watch_start(phase)
     :keep(phase) | :extend(phase) => {
-      expect @served == phase and @now - @changed_at < @longest_cycle
+      expect @served == phase and @clock() < @controller.plan.cycle
     }
     :rest(phase) => {
       expect @served == phase and @waiting.all(queue => @phases[phase].queues.has(queue))
@@ -92,6 +104,7 @@ fn Watcher.watch(edit self) {
   }
 
   expect @controller.serving() == @served
+  @watch_clock()
   @watch_until(advice)
 
   plan = @controller.plan
@@ -126,7 +139,11 @@ fn Watcher.watch_end(edit self, ending: Ending) {
   expect @served == ending.phase
   length = @now - @changed_at
   expect length >= @phases[ending.phase].minimum
-  expect ending.usage.length == length
+  expect ending.usage.length == length and ending.usage.rested == length - @clock()
+  if @phases[ending.phase].queues.any(queue => @waiting.has(queue)) {
+    expect @clock() >= ending.usage.planned
+  }
+
   expect 0s <= ending.usage.used <= min(length, ending.usage.needed)
 
   var passed = List<Size>(), next = (ending.phase + 1) % @phases.size
