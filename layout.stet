@@ -15,6 +15,9 @@ pub data Phase {
   changeover_to: Map<Int, Duration> = Map(),
   // Its arrivals have thinned out once its queues are empty and nobody has come for this long.
   gap: Duration = 0s,
+  // Whether its changeover to each phase has to pass even if other turns come in between, as it
+  // does where traffic is still crossing after the turn.
+  must_clear: Bool = false,
 }
 
 // Why a list of phases was refused. An Int is the position of the phase at fault.

@@ -4,7 +4,7 @@
 part of turns
 
 // Nobody is waiting, there's no load, and nobody will be served until any changeover to the first
-// phase has passed.
+// phase has passed. Every phase counts as having ended a turn at time zero.
 spec fn is_fresh(controller: Controller) -> Bool {
   phases = controller.layout.phases
   controller.phase == 0
@@ -12,6 +12,7 @@ spec fn is_fresh(controller: Controller) -> Bool {
     and controller.latest_time == 0s
     and (every queue: Text { not is_occupied(controller, queue) })
     and (every history in controller.histories { history.load == 0 })
+    and (every time in controller.turn_ended { time == 0s })
     and is_planned_from_loads(controller)
     and controller.stage is :changeover(length)
     and every from in 1..phases.size { length >= time_to_change(phases[from], 0) }
@@ -35,6 +36,25 @@ spec fn keeps_the_clock(before: Controller, after: Controller) -> Bool {
 
 spec fn is_clock_running(controller: Controller) -> Bool {
   controller.stage is :turn and keeps_someone_waiting(controller)
+}
+
+// A phase's time is noted in the call that stops serving it, and in no other.
+spec fn notes_each_ending(before: Controller, after: Controller) -> Bool {
+  after.turn_ended.size == before.turn_ended.size and every at, time in after.turn_ended {
+    has_stopped = before.serving() == at and after.serving() != at
+    time == if has_stopped { after.latest_time } else { before.turn_ended[at] }
+  }
+}
+
+// By this time in microseconds, every other marked phase's changeover to this one has passed since
+// that phase's latest turn ended.
+spec fn is_clear_for(controller: Controller, next: Int, time: Int) -> Bool {
+  every at, phase in controller.layout.phases {
+    if phase.must_clear and at != next {
+      controller.turn_ended.get(at) is some(ended)
+        and time - ended.micros() >= time_to_change(phase, next).micros()
+    }
+  }
 }
 
 spec fn follows_the_rules(
@@ -75,12 +95,17 @@ spec fn may_end(controller: Controller, elapsed: Int, clock: Int) -> Bool {
     and (is_empty(controller, phase) or clock >= controller.plan.turns[controller.phase].micros())
 }
 
-// Service stops, and the changeover for the switch that's really being made begins now.
+// Service stops, and the changeover for the switch that's really being made begins now. It only
+// takes longer than the time that was given for it if a marked phase would still be clearing.
 spec fn hands_over(before: Controller, now: Duration, ending: Ending, after: Controller) -> Bool {
   changeover = time_to_change(before.layout.phases[before.phase], ending.next)
   ending.phase == before.phase
     and skips_nobody(before, ending)
-    and has_begun(after, ending.next, :changeover(changeover), now)
+    and after.stage is :changeover(length)
+    and has_begun(after, ending.next, :changeover(length), now)
+    and length >= changeover
+    and (length == changeover
+      or not is_clear_for(after, ending.next, now.micros() + length.micros() - 1))
     and replans_between_cycles(before, ending, after)
 }
 
@@ -155,14 +180,15 @@ spec fn does_no_harm(before: Controller, after: Controller) -> Bool {
   }
 }
 
-// Nobody is let in while another phase is being served, or while the last one may still be
-// clearing.
+// Nobody is let in while another phase is being served, or while the last one or any that's
+// marked may still be clearing.
 spec fn is_safe_switch(before: Controller, after: Controller) -> Bool {
   served = after.serving() else return true
   match before.stage {
     :turn => served == before.phase
-    :changeover(length) =>
-      served == before.phase and after.latest_time - before.stage_began >= length
+    :changeover(length) => served == before.phase
+      and after.latest_time - before.stage_began >= length
+      and is_clear_for(before, served, after.latest_time.micros())
   }
 }
 

@@ -54,6 +54,8 @@ pub type Controller {
   pub readonly plan: Plan,
   queues: Queues,
   histories: List<History>,
+  // When each phase's latest turn ended, or zero if it has had none. A skip isn't a turn.
+  turn_ended: List<Duration>,
   // The phase that's being served, or that the changeover leads to.
   phase: Size,
   stage: Stage,
@@ -67,6 +69,11 @@ pub type Controller {
   claim 0s <= @stage_began <= @latest_time
   claim if @stage is :turn { @stage_began <= @clock_began <= @latest_time }
   claim every history in @histories { history.updated_at <= @latest_time }
+  claim @turn_ended.size == @layout.phases.size
+  claim every time in @turn_ended { 0s <= time <= @stage_began }
+  claim if @stage is :changeover(length) {
+    is_clear_for(self, @phase, @stage_began.micros() + length.micros())
+  }
   claim every queue: Text {
     (@queues.waiting(queue) is not none) == has_queue(@layout.phases, queue)
   }
@@ -82,6 +89,7 @@ pub type Controller {
     is_same_stage(old self, self) and is_same_plan(old self, self)
   }
   claim every pub method { keeps_the_clock(old self, self) }
+  claim every pub method { notes_each_ending(old self, self) }
   claim every pub method { does_no_harm(old self, self) }
 
 // No plan will be longer than longest_cycle. The controller can't know who was being served before
@@ -105,6 +113,7 @@ pub fn Controller.new(take phases: List<Phase>, longest_cycle: Duration) -> Cont
   Controller {
     plan: plan_for(checked, histories.map(history => history.load)),
     histories,
+    turn_ended: List.filled(checked.phases.size, 0s),
     queues: Queues.new(checked.phases.flat_map(phase => phase.queues)),
     layout: checked,
     phase: 0,
@@ -272,8 +281,10 @@ fn Controller.end_turn(edit self, reason: Reason) -> Advice {
     skipped: choice.skipped,
   }
 
-  changeover = changeover_between(@layout.phases, @phase, choice.next)
+  changeover =
+    max(changeover_between(@layout.phases, @phase, choice.next), @clearing_left(choice.next))
 
+  @turn_ended[@phase] = @latest_time
   @histories[@phase].record(ending.usage, @plan.cycle, @latest_time)
   for phase in choice.skipped {
     @histories[phase].record(skipped_turn(@plan.turns[phase]), @plan.cycle, @latest_time)
@@ -288,6 +299,19 @@ fn Controller.end_turn(edit self, reason: Reason) -> Advice {
   @stage = :changeover(changeover)
   @stage_began = @latest_time
   Advice { action: :end(ending), until: @stage_began + changeover }
+}
+
+// How long it will be until no marked phase is still clearing for this one.
+fn Controller.clearing_left(self, next: Size) -> Duration {
+  var left = 0s
+  for at, phase in @layout.phases {
+    if phase.must_clear {
+      passed = @latest_time - @turn_ended[at]
+      left = max(left, changeover_between(@layout.phases, at, next) - passed)
+    }
+  }
+
+  left
 }
 
 fn Controller.measure_turn(self) -> Usage {

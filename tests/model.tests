@@ -21,10 +21,14 @@ data Past {
   ended: Duration = 0s,
 }
 
+data Turn { phase: Size, ended: Duration }
+
 type Model {
   phases: List<Phase>,
   pasts: List<Past>,
   reports: List<Report> = [],
+  // Every turn so far, after one for each phase that ended at time zero.
+  turns: List<Turn>,
   phase: Size = 0,
   is_serving: Bool = false,
   // When the turn started, or else when it's due to.
@@ -34,7 +38,8 @@ type Model {
 
 fn Model.new(phases: List<Phase>) -> Model {
   opening = phases[1..].map(from => from.changeover_to.get(0) else from.changeover).max() else 0s
-  Model { phases, pasts: List.filled(phases.size, Past {}), starts: opening }
+  turns = List.filled_by(phases.size, phase => Turn { phase, ended: 0s })
+  Model { phases, turns, pasts: List.filled(phases.size, Past {}), starts: opening }
 }
 
 fn count_in(reports: [Report], queue: Str) -> Int {
@@ -126,6 +131,14 @@ fn Model.end(edit self, plan: Plan, now: Duration, reason: Reason) -> Advice {
   @phase = next
   @is_serving = false
   @starts = now + (from.changeover_to.get(next) else from.changeover)
+  @turns.push(Turn { phase: ending.phase, ended: now })
+  for turn in @turns {
+    earlier = @phases[turn.phase]
+    if earlier.must_clear and turn.phase != next {
+      @starts = max(@starts, turn.ended + (earlier.changeover_to.get(next) else earlier.changeover))
+    }
+  }
+
   Advice { action: :end(ending), until: @starts }
 }
 
@@ -172,6 +185,7 @@ fn Model.remember(
 }
 
 // Up to five phases, which often share queues and have a changeover that depends on the next.
+// Half have to clear, and a changeover that the plan leaves out may outlast several turns.
 fn random_phases(edit rng: random.Rng, unit: Duration) -> List<Phase> {
   count = 1 + rng.below(5)
   var phases = List<Phase>()
@@ -181,11 +195,14 @@ fn random_phases(edit rng: random.Rng, unit: Duration) -> List<Phase> {
       minimum: (1 + rng.below(6)) * unit,
       changeover: rng.below(6) * unit,
       gap: rng.below(12) * unit,
+      must_clear: rng.below(2) == 0,
     }
 
     while rng.below(3) == 0 { phase.queues.push(roads[rng.below(roads.size)]) }
     to = rng.below(count)
     if to != at { phase.changeover_to[to] = rng.below(9) * unit }
+    far = rng.below(count)
+    if far != at and far != (at + 1) % count { phase.changeover_to[far] = rng.below(150) * unit }
     phases.push(phase)
   }
 

@@ -14,6 +14,7 @@ data Sketch {
   changeover: Seconds,
   to_first: Seconds,
   gap: Seconds,
+  must_clear: Bool,
 }
 
 type Step = arrive(Road) | depart(Road) | run(Seconds) | oversleep(Seconds)
@@ -27,6 +28,8 @@ type Watcher {
   served: Size? = none,
   last_served: Size? = none,
   changed_at: Duration = 0s,
+  // When each phase that has had a turn last ended one.
+  ended_at: Map<Int, Duration> = Map(),
   // Since when the turn has been keeping someone waiting, without a break.
   held_since: Duration? = none,
   // The latest advice, unless there's been a report since.
@@ -43,6 +46,7 @@ fn Watcher.new(sketches: [Sketch], slack: Duration) -> Watcher {
       minimum: (sketch.minimum + 1) * 1s,
       changeover: sketch.changeover * 1s,
       gap: sketch.gap * 1s,
+      must_clear: sketch.must_clear,
     }
 
     if sketch.also is some(road) { phase.queues.push(road.name) }
@@ -119,6 +123,13 @@ fn Watcher.watch_start(edit self, phase: Size) {
     expect @now - @changed_at >= (from.changeover_to.get(phase) else from.changeover)
   }
 
+  for at, from in @phases {
+    if from.must_clear and at != phase {
+      expect @now - (@ended_at.get(at) else 0s)
+        >= (from.changeover_to.get(phase) else from.changeover)
+    }
+  }
+
   // Nobody sits through a whole round of other phases' turns.
   for queue in Set.of(@waiting) {
     missed = if @phases[phase].queues.has(queue) {
@@ -153,6 +164,7 @@ fn Watcher.watch_end(edit self, ending: Ending) {
   }
 
   expect ending.next == next and ending.skipped == passed
+  @ended_at[ending.phase] = @now
   @last_served = @served
   @served = none
   @changed_at = @now
