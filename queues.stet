@@ -20,7 +20,6 @@ ReportError is Shown {
 type Queue {
   waiting: Size = 0,
   last_arrival: Duration? = none,
-  // Whether it's one of the queues of the latest turn to start.
   is_served: Bool = false,
   meter: Meter = Meter {},
 }
@@ -67,7 +66,7 @@ pub fn Queues.waiting(self, name: Str) -> Size? { @by_name.get(name)?.waiting }
 
 pub fn Queues.has_waiting(self, name: Str) -> Bool { @waiting(name) is some(count) and count > 0 }
 
-// Whether someone is waiting in a queue that the latest turn to start doesn't serve.
+// Whether someone is waiting in a queue that isn't being served.
 pub fn Queues.is_any_held_up(self) -> Bool {
   claim result == any name: Text { @has_waiting(name) and not @is_served(name) }
 
@@ -107,19 +106,32 @@ pub fn Queues.depart(edit self, name: Str, now: Duration) fails ReportError {
   if queue.waiting == 0 and not queue.is_served { @held_up -= 1 }
 }
 
-// Serves just these queues from now on, and starts measuring them.
+// Starts serving these queues, and measuring them.
 pub fn Queues.start_turn(edit self, names: [Text], now: Duration) {
   claim every name: Text { @waiting(name) == (old self).waiting(name) }
-  claim every name: Text { @is_served(name) == names.has(name) }
+  claim every name: Text {
+    @is_served(name) == ((old self).is_served(name) or names.has(name))
+  }
 
-  for _, edit queue in @by_name { queue.is_served = false }
   for name in names {
     edit queue = @by_name.get(name) else panic("every phase's queues are known")
+    if queue.is_held_up() { @held_up -= 1 }
     queue.is_served = true
     queue.meter = Meter { read_at: now }
   }
+}
 
-  @held_up = @by_name.count((_, queue) => queue.is_held_up())
+pub fn Queues.end_turn(edit self, names: [Text]) {
+  claim every name: Text { @waiting(name) == (old self).waiting(name) }
+  claim every name: Text {
+    @is_served(name) == ((old self).is_served(name) and not names.has(name))
+  }
+
+  for name in names {
+    edit queue = @by_name.get(name) else panic("every phase's queues are known")
+    if queue.is_served and queue.waiting > 0 { @held_up += 1 }
+    queue.is_served = false
+  }
 }
 
 // Returns the time that these queues have used since `start_turn`, and the time they needed.

@@ -53,8 +53,14 @@ test "a queue is held up while it has someone and the turn doesn't serve it" {
   }
 
   expect not queues.is_any_held_up()
+  queues.end_turn(["east", "east"])
   queues.start_turn(["west"], 4s)
-  expect queues.is_any_held_up()
+  for _ in 0..2 {
+    expect queues.is_any_held_up()
+    queues.depart("east", 5s)
+  }
+
+  expect not queues.is_any_held_up()
 }
 
 test "a refusal says why" {

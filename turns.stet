@@ -77,10 +77,8 @@ pub type Controller {
   claim every queue: Text {
     (@queues.waiting(queue) is not none) == has_queue(@layout.phases, queue)
   }
-  claim if @stage is :turn {
-    every queue: Text {
-      @queues.is_served(queue) == @layout.phases[@phase].queues.has(queue)
-    }
+  claim every queue: Text {
+    @queues.is_served(queue) == (@stage is :turn and @layout.phases[@phase].queues.has(queue))
   }
   claim every pub method {
     identical(@layout, old @layout) and @latest_time >= old @latest_time
@@ -230,7 +228,8 @@ fn Controller.advance_turn(edit self) -> Advice {
 
   claim follows_the_rules(old self, old @latest_time, result.action, self)
   claim is_truthful(old self, old @latest_time, result.action) and wakes_in_time(self, result)
-  claim identical(@queues, old @queues) and identical(@layout, old @layout)
+  claim every queue: Text { @waiting(queue) == (old self).waiting(queue) }
+  claim identical(@layout, old @layout)
 
   if not @is_wanted_elsewhere() { return Advice { action: :rest(@phase), until: none } }
 
@@ -269,7 +268,8 @@ fn Controller.end_turn(edit self, reason: Reason) -> Advice {
     and ending.reason == reason
     and describes_the_turn(old self, old @latest_time, ending.usage)
   claim wakes_in_time(self, result)
-  claim identical(@queues, old @queues) and identical(@layout, old @layout)
+  claim every queue: Text { @waiting(queue) == (old self).waiting(queue) }
+  claim identical(@layout, old @layout)
 
   is_waiting = @layout.phases.map(phase => @has_waiting(phase))
   choice = choose_next(is_waiting, @phase) else panic("a turn only ends if someone else is waiting")
@@ -284,6 +284,7 @@ fn Controller.end_turn(edit self, reason: Reason) -> Advice {
   changeover =
     max(changeover_between(@layout.phases, @phase, choice.next), @clearing_left(choice.next))
 
+  @queues.end_turn(@layout.phases[@phase].queues)
   @turn_ended[@phase] = @latest_time
   @histories[@phase].record(ending.usage, @plan.cycle, @latest_time)
   for phase in choice.skipped {
