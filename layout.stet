@@ -53,7 +53,7 @@ pub type Layout {
   pub readonly shortest_cycle: Duration,
 }
   claim @phases.size > 0 and @changeovers.size == @phases.size
-  claim every phase in @phases { phase.minimum > 0s }
+  claim every at, phase in @phases { makes_sense(phase, at, @phases.size) }
   claim every at, time in @changeovers { time == planned_changeover(@phases, at) }
   claim 0s <= @lost_time < @shortest_cycle <= @longest_cycle
   claim @lost_time.micros() == total_micros(@changeovers)

@@ -56,6 +56,8 @@ pub fn Queues.new(names: [Text]) -> Queues {
     result.waiting(name) == if names.has(name) { some(0) } else { none }
   }
 
+  claim every name: Text { not result.is_served(name) }
+
   var by_name = Map<Text, Queue>()
   for name in names { by_name[name] = Queue {} }
   Queues { by_name }
@@ -114,6 +116,8 @@ pub fn Queues.start_turn(edit self, names: [Text], now: Duration) {
   }
 
   for name in names {
+    invariant every other: Text { @waiting(other) == (old self).waiting(other) }
+
     edit queue = @by_name.get(name) else panic("every phase's queues are known")
     if queue.is_held_up() { @held_up -= 1 }
     queue.is_served = true
@@ -128,6 +132,8 @@ pub fn Queues.end_turn(edit self, names: [Text]) {
   }
 
   for name in names {
+    invariant every other: Text { @waiting(other) == (old self).waiting(other) }
+
     edit queue = @by_name.get(name) else panic("every phase's queues are known")
     if queue.is_served and queue.waiting > 0 { @held_up += 1 }
     queue.is_served = false

@@ -95,18 +95,28 @@ spec fn may_end(controller: Controller, elapsed: Int, clock: Int) -> Bool {
     and (is_empty(controller, phase) or clock >= controller.plan.turns[controller.phase].micros())
 }
 
-// Service stops, and the changeover for the switch that's really being made begins now. It only
-// takes longer than the time that was given for it if a marked phase would still be clearing.
+// Service stops, and the changeover for the switch that's really being made begins now.
 spec fn hands_over(before: Controller, now: Duration, ending: Ending, after: Controller) -> Bool {
-  changeover = time_to_change(before.layout.phases[before.phase], ending.next)
   ending.phase == before.phase
     and skips_nobody(before, ending)
     and after.stage is :changeover(length)
     and has_begun(after, ending.next, :changeover(length), now)
-    and length >= changeover
-    and (length == changeover
-      or not is_clear_for(after, ending.next, now.micros() + length.micros() - 1))
+    and is_just_long_enough(before, now, ending.next, length)
     and replans_between_cycles(before, ending, after)
+}
+
+// A changeover gets the time that was given for it, and only more if a marked phase needs that.
+spec fn is_just_long_enough(
+  controller: Controller,
+  now: Duration,
+  next: Int,
+  length: Duration,
+) -> Bool {
+  given = time_to_change(controller.layout.phases[controller.phase], next)
+  ends = now.micros() + length.micros()
+  length >= given
+    and is_clear_for(controller, next, ends)
+    and (length == given or not is_clear_for(controller, next, ends - 1))
 }
 
 // The plan is made anew just when the order goes back around the list. This is the only place where

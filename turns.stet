@@ -104,15 +104,22 @@ pub fn Controller.new(take phases: List<Phase>, longest_cycle: Duration) -> Cont
   checked = Layout.new(phases, longest_cycle)
   var opening = 0s
   for from in 0..checked.phases.size {
+    invariant every done in 1..from { opening >= time_to_change(checked.phases[done], 0) }
+
     opening = max(opening, changeover_between(checked.phases, from, 0))
   }
+
+  prove every from, phase in checked.phases { from == 0 or opening >= time_to_change(phase, 0) }
+
+  names = checked.phases.flat_map(phase => phase.queues)
+  prove every queue: Text { names.has(queue) == has_queue(checked.phases, queue) }
 
   histories = List.filled(checked.phases.size, History {})
   Controller {
     plan: plan_for(checked, histories.map(history => history.load)),
     histories,
     turn_ended: List.filled(checked.phases.size, 0s),
-    queues: Queues.new(checked.phases.flat_map(phase => phase.queues)),
+    queues: Queues.new(names),
     layout: checked,
     phase: 0,
     stage: :changeover(opening),
@@ -229,7 +236,7 @@ fn Controller.advance_turn(edit self) -> Advice {
   claim follows_the_rules(old self, old @latest_time, result.action, self)
   claim is_truthful(old self, old @latest_time, result.action) and wakes_in_time(self, result)
   claim every queue: Text { @waiting(queue) == (old self).waiting(queue) }
-  claim identical(@layout, old @layout)
+  claim identical(@layout, old @layout) and notes_each_ending(old self, self)
 
   if not @is_wanted_elsewhere() { return Advice { action: :rest(@phase), until: none } }
 
@@ -269,7 +276,7 @@ fn Controller.end_turn(edit self, reason: Reason) -> Advice {
     and describes_the_turn(old self, old @latest_time, ending.usage)
   claim wakes_in_time(self, result)
   claim every queue: Text { @waiting(queue) == (old self).waiting(queue) }
-  claim identical(@layout, old @layout)
+  claim identical(@layout, old @layout) and notes_each_ending(old self, self)
 
   is_waiting = @layout.phases.map(phase => @has_waiting(phase))
   choice = choose_next(is_waiting, @phase) else panic("a turn only ends if someone else is waiting")
@@ -281,8 +288,7 @@ fn Controller.end_turn(edit self, reason: Reason) -> Advice {
     skipped: choice.skipped,
   }
 
-  changeover =
-    max(changeover_between(@layout.phases, @phase, choice.next), @clearing_left(choice.next))
+  changeover = @changeover_to(choice.next)
 
   @queues.end_turn(@layout.phases[@phase].queues)
   @turn_ended[@phase] = @latest_time
@@ -302,17 +308,21 @@ fn Controller.end_turn(edit self, reason: Reason) -> Advice {
   Advice { action: :end(ending), until: @stage_began + changeover }
 }
 
-// How long it will be until no marked phase is still clearing for this one.
-fn Controller.clearing_left(self, next: Size) -> Duration {
-  var left = 0s
+// The changeover from this phase, made long enough for every marked phase to clear.
+fn Controller.changeover_to(self, next: Size) -> Duration {
+  proved require next != @phase
+
+  claim is_just_long_enough(self, @latest_time, next, result)
+
+  var length = changeover_between(@layout.phases, @phase, next)
   for at, phase in @layout.phases {
     if phase.must_clear {
       passed = @latest_time - @turn_ended[at]
-      left = max(left, changeover_between(@layout.phases, at, next) - passed)
+      length = max(length, changeover_between(@layout.phases, at, next) - passed)
     }
   }
 
-  left
+  length
 }
 
 fn Controller.measure_turn(self) -> Usage {
