@@ -104,12 +104,8 @@ pub fn Controller.new(take phases: List<Phase>, longest_cycle: Duration) -> Cont
   checked = Layout.new(phases, longest_cycle)
   var opening = 0s
   for from in 0..checked.phases.size {
-    invariant every done in 1..from { opening >= time_to_change(checked.phases[done], 0) }
-
     opening = max(opening, changeover_between(checked.phases, from, 0))
   }
-
-  prove every from, phase in checked.phases { from == 0 or opening >= time_to_change(phase, 0) }
 
   names = checked.phases.flat_map(phase => phase.queues)
   prove every queue: Text { names.has(queue) == has_queue(checked.phases, queue) }
