@@ -9,8 +9,8 @@ import you/turns { Controller, Phase }
 
 fn main() {
   phases: List<Phase> = [
-    Phase { queues: ["east"], minimum: 8s, changeover: 15s, gap: 3s },
-    Phase { queues: ["west"], minimum: 8s, changeover: 15s, gap: 3s },
+    Phase { queues: ["east"], minimum: 8s, changeover: 15s, gap: 3s, must_clear: true },
+    Phase { queues: ["west"], minimum: 8s, changeover: 15s, gap: 3s, must_clear: true },
   ]
 
   var bridge = Controller.new(phases, longest_cycle: 150s)
@@ -35,7 +35,9 @@ fn main() {
 
 [demo/main.stet](demo/main.stet) runs a whole day at a junction, and prints how the plan follows the traffic.
 
-A phase is known by its position in the list, which is also the order of the turns. A queue may be in several phases. If a changeover depends on which phase is next, add `changeover_to: Map.of_pairs([(2, 40s)])`. A changeover only applies between one turn and the very next. `longest_cycle` limits the plan, and a real cycle or wait can be longer (see [NOTES.md](NOTES.md)).
+A phase is known by its position in the list, which is also the order of the turns. A queue may be in several phases. If a changeover depends on which phase is next, add `changeover_to: Map.of_pairs([(2, 40s)])`. `longest_cycle` limits the plan, and a real cycle or wait can be longer (see [NOTES.md](NOTES.md)).
+
+**If you're timing a junction or a bridge, mark every phase `must_clear: true`.** Otherwise a changeover only applies between one turn and the very next. That's right for tool changes, but if a to c takes 40s, a short turn for b can let c in while a's traffic is still crossing. No other phase starts until a marked phase's changeover to it has passed since the marked phase's latest turn ended, whatever turns came between. The changeover under way is just made longer.
 
 The package never reads a clock. `now` is the time since the controller was made, so in a live program pass `Clock.monotonic() - started`, and not the wall clock, which can jump.
 
@@ -59,8 +61,9 @@ Call `advance` on a regular tick, or else after each report and at `until`. A la
 | `:wait` | Serve nobody until the changeover is over. |
 
 ## How it decides
-- **Ending.** A turn ends once it has had its minimum, its queues are empty and nobody has arrived for `gap`, or else when its time is up. It only ends if someone is waiting whom it can't serve.
-- **Measuring.** `usage.used` is how long the turn's busiest queue had someone in it. `usage.needed` adds the time that those left behind would have taken, and `usage.saturation()` is that over the planned turn. A phase's load is its needed time as a share of all time, averaged over about the last three cycles as they really ran.
+- **Timing.** A turn's clock runs while someone is waiting whom it can't serve, so a rest doesn't use up the turn. If they all leave, it starts from zero at the next such arrival. The planned time and any extension go by that clock, and `usage.rested` is the time from the turn's start to its clock's latest start.
+- **Ending.** A turn ends once it has had its minimum, its queues are empty and nobody has arrived for `gap`, or else when its time is up by its clock. It only ends if someone is waiting whom it can't serve.
+- **Measuring.** `usage.used` is how long the turn's busiest queue had someone in it. `usage.needed` adds the time that those left behind would have taken, and `usage.saturation()` is that over `usage.planned` plus `usage.rested`. A phase's load is its needed time as a share of all time, averaged over about the last three cycles as they really ran. Those left behind count in every turn that leaves them, so **work that comes in batches can show a total load above 1 on a server that keeps up.**
 - **Planning.** Each new cycle is (1.5 × changeovers + minimums) / (1 − total load), after Webster's formula, up to `longest_cycle`. Every phase gets its minimum, and the rest is shared in proportion to load.
 
 ## What's proved
@@ -68,12 +71,14 @@ These hold for any phases, reports and times. They're about the advice, so they 
 
 **Turns** ([rules.stet](rules.stet) has the exact statements)
 - Only one phase is served at a time: a turn starts only after the one before it has ended.
-- Every changeover gets the full duration that you gave for the switch from one turn to the very next, and the first `advance` after that starts the turn.
-- A started turn gets its minimum. While it has someone waiting, it gets all of the time that was planned for it when it started.
+- Every changeover gets the full duration that you gave for the switch from one turn to the very next. It's only made longer by as much as a marked phase needs to clear, and the first `advance` after it starts the turn.
+- No other phase starts until a marked phase's changeover to it has passed since the marked phase's latest turn ended, or since time zero if it has had none.
+- A turn's clock starts from zero when the turn starts with someone waiting whom it can't serve, or when such a person is reported while there's no other. It runs on for as long as there is one.
+- A started turn gets its minimum, counted from its start. While it has someone to serve, it gets all of the time that was planned for it, by its clock.
 - A phase with someone waiting is never skipped. When a turn ends, the next goes to the nearest phase in the order that has someone, and `skipped` lists just the phases in between, in order. So nobody waits through a whole round without their phase having a turn.
-- A turn rests just when nobody is waiting whom it can't serve. Otherwise, once it has lasted a whole planned cycle, it ends at the next `advance`.
-- `:keep` is only said within the planned turn, and `:extend` and `:out_of_time` only once that's over. `:thinned_out` is only said of a phase with empty queues. An ending's `usage.planned` and `usage.length` are the turn's own.
-- Only a rest has no `until`. In a changeover it's the changeover's end. In a turn it's never in the past, nor more than a planned cycle after the turn's start.
+- A turn rests just when nobody is waiting whom it can't serve. Otherwise, once its clock has run for a whole planned cycle, it ends at the next `advance`.
+- `:keep` is only said while the turn's clock is within the planned time, and `:extend` and `:out_of_time` only once that's over. `:thinned_out` is only said of a phase with empty queues. An ending's `usage.planned`, `usage.length` and `usage.rested` are the turn's own.
+- Only a rest has no `until`. In a changeover it's the changeover's end. In a turn it's never in the past, nor more than a planned cycle after the start of the turn's clock (or of the turn, for `:start`).
 
 **Plans** ([planning.stet](planning.stet))
 - Planned turns and changeovers add up exactly to the cycle, which is never over `longest_cycle`.

@@ -140,6 +140,7 @@ pub fn Controller.waiting(self, queue: Str) -> Size? { @queues.waiting(queue) }
 
 // The share of all time, from 0 to 1, that a phase's work has lately needed, or none if there's no
 // such phase. A total near 1 or above means that the server can't keep up, or has a backlog.
+// Work that comes in batches can show that much on a server that does keep up.
 pub fn Controller.load(self, phase: Int) -> F64? {
   claim identical(
     result,

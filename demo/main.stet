@@ -8,10 +8,10 @@ import unicode
 const roads: List<Text> = ["north", "south", "side", "gate"]
 
 const phases: List<Phase> = [
-  Phase { queues: ["north", "south"], minimum: 10s, changeover: 5s, gap: 3s },
-  Phase { queues: ["side"], minimum: 6s, changeover: 5s, gap: 3s },
+  Phase { queues: ["north", "south"], minimum: 10s, changeover: 5s, gap: 3s, must_clear: true },
+  Phase { queues: ["side"], minimum: 6s, changeover: 5s, gap: 3s, must_clear: true },
   // Trucks from the gate take longer to clear the junction.
-  Phase { queues: ["gate"], minimum: 6s, changeover: 7s, gap: 3s },
+  Phase { queues: ["gate"], minimum: 6s, changeover: 7s, gap: 3s, must_clear: true },
 ]
 
 // A green light lets one car leave each queue this often.
