@@ -7,14 +7,17 @@ None.
 1. Only one phase is served at a time.
 2. Every changeover gets its full duration.
 3. A turn that has started gets its minimum.
-4. A phase with someone waiting is never skipped.
+4. A phase with someone waiting is never skipped, and so neither is one with a stalled or lost queue.
 5. Planned turns and changeovers add up exactly to the cycle.
 6. No turn can keep the others waiting forever, however busy it is.
 7. More load never means a shorter cycle, and a busier phase never gets less of the time above the minimums.
 8. A plan is made from the phases' loads, and doesn't change during a turn.
 9. Time never goes back: a call that's earlier than an accepted one is refused.
-10. A turn that has someone to serve gets all of its planned time by its clock, and once its clock has run for a whole planned cycle it ends at the next `advance`.
+10. A turn that has someone to serve gets all of its planned time by its clock, unless it ends as stalled, and once its clock has run for a whole planned cycle it ends at the next `advance`.
 11. No phase ever starts while a phase that's marked `must_clear` is still clearing for it.
+12. Only a report changes a count.
+13. Once a turn has had its minimum and its gap, and all its queues are empty or stalled, it keeps nobody waiting past the next `advance`.
+14. With no stall time, recount or lost queue, no answer depends on the rules for those.
 
 ## Other rules
 - A new controller serves nobody for the longest changeover that leads to the first phase, since it can't know who was being served before. Then the first phase starts, even if it's empty.
@@ -26,16 +29,24 @@ None.
 - The next phase is chosen when a turn ends, and a changeover is never redirected. So someone who arrives after the changeover past their phase has begun waits a round.
 - A real cycle needn't last as long as its plan, so two controllers won't stay in step with each other.
 - `longest_cycle` limits the plan and each turn's clock, and not a real wait. An extension can spend time from the cycle before, and a skip or a clearing takes its `changeover_to` however long that is.
-- A call that has both an early time and a bad queue is refused for its time.
+- A call with several faults is refused for its time first, then for its queue, and then for its number.
 - A departure is accepted outside its queue's turn.
-- A turn's clock runs while someone is waiting whom it can't serve. It starts with the turn if there's such a person then, and otherwise at the time of the reported arrival, however late `advance` is called. If they all leave, the turn rests again, and the clock starts from zero at the next such arrival.
+- A turn's clock runs while someone is waiting whom it can't serve. It starts with the turn if there's such a person then, and otherwise at the time of the arrival, recount or loss that brings one, however late `advance` is called. If they all leave or are recounted away, the turn rests again, and the clock starts from zero at the next such report.
 - The planned time, any extension and the limit of one planned cycle go by that clock. The minimum counts from the turn's start, and the gap from the latest arrival.
 - `usage.rested` is the time from a turn's start to its clock's latest start. `length`, `used`, `needed` and the loads cover the whole turn, and `saturation()` is `needed` over `planned` plus `rested`.
-- A turn that has both thinned out and run out of time ends as `:thinned_out`.
-- Those who are left behind are timed at the pace of that turn's departures. If nobody departed, each counts for as long as the queue was occupied in that turn.
-- Those who are left behind count toward the load in every turn that leaves them.
+- A turn that has run out of time ends as `:thinned_out` or `:stalled` if one of those applies too.
+- Those who are left behind are timed at the pace of that turn's departures. If nobody departed, each counts for as long as the queue's used time in that turn.
+- Those who are left behind count toward the load in every turn that leaves them, unless their queue is stalled then.
 - An extension is at most what the other phases left unused in their latest turns, less what they ran over. For each, that's `planned` plus `rested` less `length`, and a skipped turn is wholly unused.
 - The plan and the loads stand still while the server rests, so a lone phase's load is always 0.
 - At each of a phase's turns or skips, its past keeps three quarters of its weight in the load, and never counts for more than three planned cycles. A new controller counts as having been idle before it was made.
 - A skipped phase's load fades, and no phase's load counts as more than all of the time.
 - With no load at all, the time above the minimums is shared evenly. Microseconds that don't divide go to the busiest phase, or the first of those that tie.
+- A queue is stalled only while it's being served, by the serving phase's stall time. Its count stands still from the turn's start or its latest change, whichever is later, and that runs during a rest too.
+- An arrival is a change of count, so it puts off a stall. A recount is one only if it gives a different count or ends a loss. Losing a count always is.
+- A stretch of standing still that reaches the stall time isn't used time, even if the queue moves again. A shorter one is, even if a recount then shows that nobody was there.
+- A recount doesn't restart the gap or count toward the pace of departures, and nor do a lost queue's arrivals and departures.
+- A recount's limit of 1,000,000,000 doesn't apply to arrivals, which can take a count past it.
+- A turn can't be extended while one of its queues is lost. So a loss during an extension ends the turn at the next `advance`, and a recount lets it be extended again.
+- A queue that's lost when its turn ends has needed its latest assumed share of all the time since that phase's previous turn ended or was skipped, or since zero, rounded down to a microsecond. What it used before the loss adds nothing to that, so `needed` can be less than `used`.
+- A lost queue that's in several phases counts in full toward the load of each.
