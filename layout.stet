@@ -18,6 +18,9 @@ pub data Phase {
   // Whether its changeover to each phase has to pass even if other turns come in between, as it
   // does where traffic is still crossing after the turn.
   must_clear: Bool = false,
+  // A queue is stalled while it has someone waiting and its count has stood still for this long in
+  // this phase's turn. It has to be longer than the slowest real service.
+  stall_time: Duration? = none,
 }
 
 // Why a list of phases was refused. An Int is the position of the phase at fault.
@@ -25,6 +28,7 @@ pub type SetupError =
   | no_phases
   | no_queues(Int)
   | minimum_not_positive(Int)
+  | stall_time_not_positive(Int)
   | negative_time(Int)
   | bad_changeover_target(Int)
   | cycle_too_short
@@ -35,6 +39,7 @@ SetupError is Shown {
       :no_phases => "there are no phases"
       :no_queues(phase) => "phase {phase} has no queues"
       :minimum_not_positive(phase) => "phase {phase} needs a minimum above zero"
+      :stall_time_not_positive(phase) => "phase {phase} needs a stall time above zero, or none"
       :negative_time(phase) => "phase {phase} has a negative time"
       :bad_changeover_target(phase) => "changeover_to of phase {phase} has to name other phases"
       :cycle_too_short => "the minimums and changeovers don't fit in longest_cycle"
@@ -102,6 +107,7 @@ fn Phase.fault(self, at: Size, phase_count: Size) -> SetupError? {
 
   if @queues.is_empty() { return :no_queues(at) }
   if @minimum <= 0s { return :minimum_not_positive(at) }
+  if @stall_time is some(time) and time <= 0s { return :stall_time_not_positive(at) }
   if @changeover < 0s or @gap < 0s { return :negative_time(at) }
   if @changeover_to.any((_, time) => time < 0s) { return :negative_time(at) }
   if @changeover_to.any((to, _) => to == at or not (0 <= to < phase_count)) {
@@ -137,6 +143,7 @@ pub spec fn is_workable(phases: [Phase], longest_cycle: Duration) -> Bool {
 spec fn makes_sense(phase: Phase, at: Int, phase_count: Int) -> Bool {
   phase.queues.size > 0
     and phase.minimum > 0s
+    and (if phase.stall_time is some(time) { time > 0s })
     and phase.changeover >= 0s
     and phase.gap >= 0s
     and every to, time in phase.changeover_to { 0 <= to < phase_count and to != at and time >= 0s }

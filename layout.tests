@@ -39,10 +39,18 @@ test "a phase that makes no sense is refused by its position" {
   expect Layout.new([astray, west], 60s) fails :bad_changeover_target(0)
 }
 
+test "a stall time has to be above zero" {
+  stalling = Phase { ..west, stall_time: each(0s, -1us) }
+  expect Layout.new([east, stalling], 60s) fails :stall_time_not_positive(1)
+  expect Layout.new([east, Phase { ..west, stall_time: each(1us, forever) }], 60s) succeeds
+}
+
 test "a refusal says which phase is at fault, and why" {
   expect "{SetupError.no_phases}" == "there are no phases"
   expect "{SetupError.no_queues(2)}" == "phase 2 has no queues"
   expect "{SetupError.minimum_not_positive(2)}" == "phase 2 needs a minimum above zero"
+  expect "{SetupError.stall_time_not_positive(2)}"
+    == "phase 2 needs a stall time above zero, or none"
   expect "{SetupError.negative_time(2)}" == "phase 2 has a negative time"
   expect "{SetupError.bad_changeover_target(2)}"
     == "changeover_to of phase 2 has to name other phases"

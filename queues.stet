@@ -27,27 +27,42 @@ type Queue {
 // What a queue has done since its latest turn started.
 type Meter {
   departed: Size = 0,
-  // How long it has had someone waiting, as of `read_at`.
+  // How much time it had used by `still_since`.
   busy: Duration = 0s,
-  read_at: Duration = 0s,
+  // When its count last changed, or else when the turn started.
+  still_since: Duration = 0s,
 }
 
 fn Queue.is_held_up(self) -> Bool { @waiting > 0 and not @is_served }
 
-fn Queue.busy_by(self, now: Duration) -> Duration {
-  if @waiting > 0 { @meter.busy + (now - @meter.read_at) } else { @meter.busy }
+// When it stalls if its count stands still, or none if it never does.
+fn Queue.stalls_at(self, stall_time: Duration?) -> Duration? {
+  if @waiting == 0 { return none }
+  Duration.checked_from_micros(@meter.still_since.micros() + (try stall_time).micros())
 }
 
-// This has to come before any change to `waiting`.
-fn Queue.run_meter(edit self, now: Duration) {
-  @meter.busy = @busy_by(now)
-  @meter.read_at = now
+fn Queue.is_stalled(self, stall_time: Duration?, now: Duration) -> Bool {
+  @stalls_at(stall_time) is some(time) and now >= time
+}
+
+// None of a stretch of standing still is used time, once it has reached the stall time.
+fn Queue.busy_by(self, stall_time: Duration?, now: Duration) -> Duration {
+  if @waiting == 0 or @is_stalled(stall_time, now) { return @meter.busy }
+  @meter.busy + (now - @meter.still_since)
+}
+
+// This has to come just before each change of count, and at no other time.
+fn Queue.run_meter(edit self, stall_time: Duration?, now: Duration) {
+  @meter.busy = @busy_by(stall_time, now)
+  @meter.still_since = now
 }
 
 pub type Queues {
   by_name: Map<Text, Queue>,
   // How many queues are held up. It's kept so that a report needn't look at every queue.
   held_up: Size = 0,
+  // That of the latest turn to start.
+  pub readonly stall_time: Duration? = none,
 }
   claim @held_up == @by_name.values().count(queue => queue.is_held_up())
 
@@ -80,12 +95,25 @@ pub fn Queues.last_arrival(self, names: [Text]) -> Duration? {
   names.filter_map(name => @by_name.get(name)?.last_arrival).max()
 }
 
+// Those of the turn's queues that are stalled, once each and in the order given.
+pub fn Queues.stalled(self, names: [Text], now: Duration) -> List<Text> {
+  if @stall_time is none { return [] }
+
+  var stalled = Set<Text>()
+  for name in names {
+    queue = @by_name.get(name) else panic("every phase's queues are known")
+    if queue.is_stalled(@stall_time, now) { stalled.add(name) }
+  }
+
+  stalled.keys()
+}
+
 pub fn Queues.arrive(edit self, name: Str, now: Duration) fails ReportError {
   claim if (old self).waiting(name) is none { fails :unknown_queue(_) } else { succeeds }
   claim if fails { identical(self, old self) } else { @differs_by(old self, name, 1) }
 
   edit queue = @by_name.get(name) else fail :unknown_queue(name)
-  queue.run_meter(now)
+  queue.run_meter(@stall_time, now)
   queue.waiting += 1
   queue.last_arrival = now
   if queue.waiting == 1 and not queue.is_served { @held_up += 1 }
@@ -102,26 +130,27 @@ pub fn Queues.depart(edit self, name: Str, now: Duration) fails ReportError {
 
   edit queue = @by_name.get(name) else fail :unknown_queue(name)
   if queue.waiting == 0 { fail :nobody_waiting(name) }
-  queue.run_meter(now)
+  queue.run_meter(@stall_time, now)
   queue.waiting -= 1
   queue.meter.departed += 1
   if queue.waiting == 0 and not queue.is_served { @held_up -= 1 }
 }
 
 // Starts serving these queues, and measuring them.
-pub fn Queues.start_turn(edit self, names: [Text], now: Duration) {
+pub fn Queues.start_turn(edit self, names: [Text], now: Duration, stall_time: Duration? = none) {
   claim every name: Text { @waiting(name) == (old self).waiting(name) }
   claim every name: Text {
     @is_served(name) == ((old self).is_served(name) or names.has(name))
   }
 
+  @stall_time = stall_time
   for name in names {
     invariant every other: Text { @waiting(other) == (old self).waiting(other) }
 
     edit queue = @by_name.get(name) else panic("every phase's queues are known")
     if queue.is_held_up() { @held_up -= 1 }
     queue.is_served = true
-    queue.meter = Meter { read_at: now }
+    queue.meter = Meter { still_since: now }
   }
 }
 
@@ -148,9 +177,10 @@ pub fn Queues.measure(self, names: [Text], now: Duration) -> (Duration, Duration
   var used = 0s, needed = 0s
   for name in names {
     queue = @by_name.get(name) else panic("every phase's queues are known")
-    busy = queue.busy_by(now)
+    busy = queue.busy_by(@stall_time, now)
+    left = if queue.is_stalled(@stall_time, now) { 0 } else { queue.waiting }
     used = max(used, busy)
-    needed = max(needed, time_to_clear(busy, queue.meter.departed, queue.waiting))
+    needed = max(needed, time_to_clear(busy, queue.meter.departed, left))
   }
 
   (used, needed)

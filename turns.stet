@@ -44,6 +44,8 @@ pub data Ending {
   next: Size,
   // The phases that lose their turn because nobody is waiting there.
   skipped: List<Size>,
+  // The phase's queues that are stalled, once each and in its order. Their counts may be wrong.
+  stalled: List<Text> = [],
 }
 
 type Stage = changeover(Duration) | turn
@@ -220,11 +222,12 @@ fn Controller.advance_changeover(edit self, length: Duration) -> Advice {
     return Advice { action: :wait, until: @stage_began + length }
   }
 
-  @queues.start_turn(@layout.phases[@phase].queues, @latest_time)
+  phase = @layout.phases[@phase]
+  @queues.start_turn(phase.queues, @latest_time, phase.stall_time)
   @stage = :turn
   @stage_began = @latest_time
   @clock_began = @latest_time
-  Advice { action: :start(@phase), until: @stage_began + @layout.phases[@phase].minimum }
+  Advice { action: :start(@phase), until: @stage_began + phase.minimum }
 }
 
 fn Controller.advance_turn(edit self) -> Advice {
@@ -283,6 +286,7 @@ fn Controller.end_turn(edit self, reason: Reason) -> Advice {
     usage: @measure_turn(),
     next: choice.next,
     skipped: choice.skipped,
+    stalled: @queues.stalled(@layout.phases[@phase].queues, @latest_time),
   }
 
   changeover = @changeover_to(choice.next)

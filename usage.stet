@@ -9,10 +9,11 @@ pub data Usage {
   // The time from its start to its clock's latest start. The clock only runs while someone is
   // waiting whom the turn can't serve.
   rested: Duration = 0s,
-  // How much of its length its busiest queue had someone waiting.
+  // How much of its length its busiest queue had someone waiting, apart from any stretch of
+  // standing still that reached the stall time.
   used: Duration,
   // How long it would have taken to clear every queue, at the pace that each was served. It's more
-  // than `used` if anyone was left behind.
+  // than `used` if anyone was left behind in a queue that isn't stalled.
   needed: Duration,
 }
 
