@@ -95,6 +95,18 @@ pub fn Queues.last_arrival(self, names: [Text]) -> Duration? {
   names.filter_map(name => @by_name.get(name)?.last_arrival).max()
 }
 
+// When all of the turn's queues are empty or stalled if their counts stand still, or none if they
+// never are.
+pub fn Queues.idle_from(self, names: [Text]) -> Duration? {
+  var time = 0s
+  for name in names {
+    queue = @by_name.get(name) else panic("every phase's queues are known")
+    if queue.waiting > 0 { time = max(time, try queue.stalls_at(@stall_time)) }
+  }
+
+  time
+}
+
 // Those of the turn's queues that are stalled, once each and in the order given.
 pub fn Queues.stalled(self, names: [Text], now: Duration) -> List<Text> {
   if @stall_time is none { return [] }

@@ -162,6 +162,7 @@ spec fn is_truthful(controller: Controller, now: Duration, action: Action) -> Bo
       and match ending.reason {
         :thinned_out => is_empty(controller, controller.layout.phases[controller.phase])
         :out_of_time => is_overtime
+        :stalled => not is_empty(controller, controller.layout.phases[controller.phase])
       }
   }
 }

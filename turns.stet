@@ -34,7 +34,8 @@ pub type Action =
   | rest(Size)    // Keep serving it, since nobody else is waiting.
   | end(Ending)   // Stop serving, and begin the changeover.
 
-pub type Reason = thinned_out | out_of_time
+// A turn ends as stalled where it would have thinned out if its stalled queues were empty.
+pub type Reason = thinned_out | out_of_time | stalled
 
 pub data Ending {
   phase: Size,
@@ -243,7 +244,10 @@ fn Controller.advance_turn(edit self) -> Advice {
   planned = @plan.turns[@phase]
   longest = min(planned + spare_time(@histories, @phase), @plan.cycle)
   thins_out = @thins_out_after()
-  if thins_out is some(length) and @elapsed() >= length { return @end_turn(:thinned_out) }
+  if thins_out is some(length) and @elapsed() >= length {
+    return @end_turn(if @has_waiting(@layout.phases[@phase]) { :stalled } else { :thinned_out })
+  }
+
   if @clock() >= longest { return @end_turn(:out_of_time) }
 
   (action, limit) = if @clock() < planned {
@@ -259,12 +263,14 @@ fn Controller.advance_turn(edit self) -> Advice {
   }
 }
 
-// How long the turn is worth keeping if nobody else arrives, or none while it has someone to serve.
+// How long the turn is worth keeping if nothing more is reported, or none while it has someone to
+// serve in a queue that won't stall.
 fn Controller.thins_out_after(self) -> Duration? {
   phase = @layout.phases[@phase]
-  if @has_waiting(phase) { return none }
-  last_arrival = @queues.last_arrival(phase.queues) else return phase.minimum
-  max(phase.minimum, last_arrival - @stage_began + phase.gap)
+  idle_from = try @queues.idle_from(phase.queues)
+  length = max(phase.minimum, idle_from - @stage_began)
+  last_arrival = @queues.last_arrival(phase.queues) else return length
+  max(length, last_arrival - @stage_began + phase.gap)
 }
 
 fn Controller.end_turn(edit self, reason: Reason) -> Advice {

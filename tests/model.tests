@@ -64,7 +64,10 @@ fn Model.advance(edit self, plan: Plan, now: Duration) -> Advice {
   planned_end = clock_start + plan.turns[@phase]
   latest_end = min(planned_end + @extension(), clock_start + plan.cycle)
   thin_at = @thin_at() else Int.max_value() * 1us
-  if now >= thin_at { return @end(plan, now, :thinned_out) }
+  if now >= thin_at {
+    return @end(plan, now, if @stalled(now).is_empty() { :thinned_out } else { :stalled })
+  }
+
   if now >= latest_end { return @end(plan, now, :out_of_time) }
   if now >= planned_end {
     return Advice { action: :extend(@phase), until: min(thin_at, latest_end) }
@@ -92,12 +95,41 @@ fn Model.extension(self) -> Duration {
   max(others.sum(past => (past.planned + past.rested - past.length).micros()), 0) * 1us
 }
 
-// When the turn will have had its minimum, and every arrival at its queues will be a gap ago.
+// The positions of this turn's reports that changed a queue's count.
+fn Model.changes(self, queue: Str) -> List<Size> {
+  var changes = List<Size>()
+  for at in @reports_before_turn..@reports.size {
+    if count_in(@reports[..at], queue) != count_in(@reports[..at + 1], queue) { changes.push(at) }
+  }
+
+  changes
+}
+
+// When one of the turn's queues will have had someone and stood still for the stall time.
+fn Model.stall_at(self, queue: Str) -> Duration? {
+  if not @has_waiting(queue) { return none }
+  still_since = @changes(queue).last().map(at => @reports[at].time) else @starts
+  @phases[@phase].stall_time.map(stall_time => still_since + stall_time)
+}
+
+fn Model.stalled(self, now: Duration) -> List<Text> {
+  var stalled = List<Text>()
+  for queue in @phases[@phase].queues {
+    if @stall_at(queue) is some(time) and time <= now { stalled.push_unique(queue) }
+  }
+
+  stalled
+}
+
+// When the turn will have had its minimum, each of its queues will be empty or stalled, and every
+// arrival at them will be a gap ago.
 fn Model.thin_at(self) -> Duration? {
   phase = @phases[@phase]
-  if phase.queues.any(queue => @has_waiting(queue)) { return none }
-
   var time = @starts + phase.minimum
+  for queue in phase.queues {
+    if @has_waiting(queue) { time = max(time, try @stall_at(queue)) }
+  }
+
   for report in @reports {
     if report.change > 0 and phase.queues.has(report.queue) {
       time = max(time, report.time + phase.gap)
@@ -127,7 +159,7 @@ fn Model.end(edit self, plan: Plan, now: Duration, reason: Reason) -> Advice {
     next = (next + 1) % @phases.size
   }
 
-  ending = Ending { phase: @phase, reason, usage, next, skipped }
+  ending = Ending { phase: @phase, reason, usage, next, skipped, stalled: @stalled(now) }
   @phase = next
   @is_serving = false
   @starts = now + (from.changeover_to.get(next) else from.changeover)
@@ -145,12 +177,14 @@ fn Model.end(edit self, plan: Plan, now: Duration, reason: Reason) -> Advice {
 // The time that one queue has used in this turn, and the time that it needed.
 fn Model.measure(self, queue: Str, now: Duration) -> (Duration, Duration) {
   var used = 0s, since = @starts, departed = 0
-  for at in @reports_before_turn..=@reports.size {
+  for at in @changes(queue) + [@reports.size] {
     time = @reports.get(at)?.time else now
-    if count_in(@reports[..at], queue) > 0 { used += time - since }
+    has_stalled = @phases[@phase].stall_time is some(stall_time) and time - since >= stall_time
+    if count_in(@reports[..at], queue) > 0 and not has_stalled { used += time - since }
     since = time
   }
 
+  if @stalled(now).has(queue) { return (used, used) }
   for report in @reports[@reports_before_turn..] {
     if report.queue == queue and report.change < 0 { departed += 1 }
   }
@@ -209,11 +243,23 @@ fn random_phases(edit rng: random.Rng, unit: Duration) -> List<Phase> {
   phases
 }
 
-// With a unit of a microsecond, times often tie and every rounding shows.
 test "every piece of advice and every load agrees with a slow model" (seed: Int, is_tiny: Bool) {
+  compare(seed, is_tiny, has_faults: false)
+}
+
+test "they agree with it when detectors are faulty, too" (seed: Int, is_tiny: Bool) {
+  compare(seed, is_tiny, has_faults: true)
+}
+
+// With a unit of a microsecond, times often tie and every rounding shows.
+fn compare(seed: Int, is_tiny: Bool, has_faults: Bool) {
   unit = if is_tiny { 1us } else { 1s }
   var rng = random.new(seed)
-  phases = random_phases(edit rng, unit)
+  var phases = random_phases(edit rng, unit)
+  for edit phase in phases {
+    if has_faults and rng.below(4) > 0 { phase.stall_time = (1 + rng.below(12)) * unit }
+  }
+
   queues = phases.flat_map(phase => phase.queues)
   var controller = Controller.new(phases, (70 + rng.below(60)) * unit), model = Model.new(phases)
   var now = 0s, until: Duration? = none

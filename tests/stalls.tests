@@ -18,6 +18,56 @@ fn end_at(edit bridge: Controller, now: Duration) -> Ending {
   ending
 }
 
+test "a missed departure ends the turn as stalled, and the queue keeps its count and its turns" {
+  var bridge = started(east, ["east", "east", "west"])
+  bridge.depart("east", 19s)
+  expect bridge.advance(19s) == Advice { action: :keep(0), until: 24s }
+
+  first = end_at(edit bridge, 24s)
+  expect first.reason == :stalled and first.stalled == ["east"]
+  expect first.usage == Usage { planned: 15.5s, length: 9s, used: 4s, needed: 4s }
+  expect bridge.waiting("east") == 1
+
+  expect bridge.advance(39s).action == :start(1)
+  bridge.depart("west", 40s)
+  expect bridge.advance(40s) == Advice { action: :keep(1), until: 47s }
+  second = end_at(edit bridge, 47s)
+  expect second.reason == :thinned_out and second.stalled.is_empty() and second.next == 0
+}
+
+test "a stalled turn gets its minimum and its gap" {
+  var bridge = started(Phase { ..east, stall_time: 1s }, ["east", "west"])
+  expect bridge.advance(20s) == Advice { action: :keep(0), until: 23s }
+  bridge.arrive("east", 22s)
+  expect bridge.advance(23s) == Advice { action: :keep(0), until: 25s }
+  expect end_at(edit bridge, 25s).reason == :stalled
+}
+
+test "a stalled turn rests until someone else is waiting" {
+  var bridge = started(east, ["east"])
+  expect bridge.advance(1h) == Advice { action: :rest(0), until: none }
+  bridge.arrive("west", 2h)
+  expect end_at(edit bridge, 2h).reason == :stalled
+}
+
+test "a turn that stalls just as its time is up counts as stalled" {
+  var bridge = started(Phase { ..east, stall_time: 15.5s }, ["east", "west"])
+  expect bridge.advance(23s) == Advice { action: :keep(0), until: 30.5s }
+  expect end_at(edit bridge, 30.5s).reason == :stalled
+}
+
+test "a shared queue stalls afresh in each turn, by the serving phase's stall time" {
+  patient = Phase { ..west, queues: ["west", "east"], stall_time: 10s }
+  var junction = Controller.new([east, patient, Phase { ..east, queues: ["north"] }], 150s)
+  for queue in ["east", "north"] { junction.arrive(queue, 5s) }
+  expect junction.advance(15s).action == :start(0)
+  expect end_at(edit junction, 23s).stalled == ["east"]
+
+  expect junction.advance(38s).action == :start(1)
+  expect junction.advance(46s) == Advice { action: :keep(1), until: 48s }
+  expect end_at(edit junction, 48s).stalled == ["east"]
+}
+
 test "a turn that runs out of time lists its stalled queues, and doesn't measure them" {
   var bridge =
     started(Phase { ..east, queues: ["n", "s"] }, ["n", "s", "s", "s", "s", "s", "s", "west"])
