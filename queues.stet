@@ -4,8 +4,14 @@ must only panic explicitly
 
 import ./usage { time_to_clear }
 
+const largest_recount = 1_000_000_000
+
 // Why a call was refused. A call that's refused changes nothing.
-pub type ReportError = unknown_queue(Text) | nobody_waiting(Text) | time_went_back
+pub type ReportError =
+  | unknown_queue(Text)
+  | nobody_waiting(Text)
+  | time_went_back
+  | count_out_of_range(Int)
 
 ReportError is Shown {
   fn text(self) -> Text {
@@ -13,6 +19,7 @@ ReportError is Shown {
       :unknown_queue(name) => "no phase has the queue {name}"
       :nobody_waiting(name) => "nobody is waiting in the queue {name}"
       :time_went_back => "the time is earlier than that of the call before"
+      :count_out_of_range(count) => "a recount has to be from 0 to {largest_recount}, not {count}"
     }
   }
 }
@@ -146,6 +153,18 @@ pub fn Queues.depart(edit self, name: Str, now: Duration) fails ReportError {
   queue.waiting -= 1
   queue.meter.departed += 1
   if queue.waiting == 0 and not queue.is_served { @held_up -= 1 }
+}
+
+pub fn Queues.recount(edit self, name: Str, count: Int, now: Duration) fails ReportError {
+  edit queue = @by_name.get(name) else fail :unknown_queue(name)
+  if not (0 <= count <= largest_recount) { fail :count_out_of_range(count) }
+
+  // The same count again isn't a change, so it doesn't put off a stall.
+  if count == queue.waiting { return }
+  queue.run_meter(@stall_time, now)
+  if queue.is_held_up() { @held_up -= 1 }
+  queue.waiting = count
+  if queue.is_held_up() { @held_up += 1 }
 }
 
 // Starts serving these queues, and measuring them.

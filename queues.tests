@@ -67,4 +67,6 @@ test "a refusal says why" {
   expect "{ReportError.unknown_queue("north")}" == "no phase has the queue north"
   expect "{ReportError.nobody_waiting("east")}" == "nobody is waiting in the queue east"
   expect "{ReportError.time_went_back}" == "the time is earlier than that of the call before"
+  expect "{ReportError.count_out_of_range(-1)}"
+    == "a recount has to be from 0 to 1000000000, not -1"
 }

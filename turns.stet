@@ -22,7 +22,7 @@ pub type Plan = planning.Plan
 pub type ReportError = queues.ReportError
 pub type Usage = usage.Usage
 
-// What to do now. It stands until the time `until`, or until the next arrival or departure.
+// What to do now. It stands until the time `until`, or until the next report.
 pub data Advice { action: Action, until: Duration? }
 
 // A number here is a phase's position.
@@ -138,7 +138,7 @@ pub fn Controller.serving(self) -> Size? {
   if @stage is :turn { @phase } else { none }
 }
 
-// How many have arrived in a queue and not departed, or none if no phase has that queue.
+// How many the reports leave waiting in a queue, or none if no phase has that queue.
 pub fn Controller.waiting(self, queue: Str) -> Size? { @queues.waiting(queue) }
 
 // The share of all time, from 0 to 1, that a phase's work has lately needed, or none if there's no
@@ -195,6 +195,16 @@ pub fn Controller.depart(edit self, queue: Str, now: Duration) fails ReportError
 
   if now < @latest_time { fail :time_went_back }
   @queues.depart(queue, now)
+  @latest_time = now
+}
+
+// Reports a queue's true count, from 0 to 1,000,000,000. It's neither an arrival nor a departure,
+// and the time that has already been measured stands.
+pub fn Controller.recount(edit self, queue: Str, count: Int, now: Duration) fails ReportError {
+  if now < @latest_time { fail :time_went_back }
+  was_wanted = @is_wanted_elsewhere()
+  @queues.recount(queue, count, now)
+  if not was_wanted and @is_wanted_elsewhere() { @clock_began = now }
   @latest_time = now
 }
 

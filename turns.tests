@@ -92,12 +92,13 @@ test "a refused call changes nothing, not even the time" {
   expect bridge.advance(4s).action == :rest(0)
 }
 
-type Call = arrive | depart | advance
+type Call = arrive | depart | recount | advance
 
 fn Controller.make(edit self, call: Call, now: Duration) {
   match call {
     :arrive => @arrive("east", now)
     :depart => @depart("east", now)
+    :recount => @recount("east", 2, now)
     :advance => _ = @advance(now)
   }
 }

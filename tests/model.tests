@@ -8,7 +8,9 @@ import turns { Advice, Controller, Ending, Phase, Plan, Reason, Usage }
 const roads: List<Text> = ["a", "b", "c", "d", "e"]
 const million = 1_000_000
 
-data Report { queue: Text, time: Duration, change: Int }
+type Event = arrive | depart | recount(Int)
+
+data Report { queue: Text, time: Duration, event: Event }
 
 // A phase's latest turn, which has no length if it was skipped.
 data Past {
@@ -43,7 +45,17 @@ fn Model.new(phases: List<Phase>) -> Model {
 }
 
 fn count_in(reports: [Report], queue: Str) -> Int {
-  reports.sum(report => if report.queue == queue { report.change } else { 0 })
+  var count = 0
+  for report in reports {
+    if report.queue != queue { continue }
+    count = match report.event {
+      :arrive => count + 1
+      :depart => count - 1
+      :recount(found) => found
+    }
+  }
+
+  count
 }
 
 fn Model.has_waiting(self, queue: Str) -> Bool { count_in(@reports, queue) > 0 }
@@ -131,7 +143,7 @@ fn Model.thin_at(self) -> Duration? {
   }
 
   for report in @reports {
-    if report.change > 0 and phase.queues.has(report.queue) {
+    if report.event is :arrive and phase.queues.has(report.queue) {
       time = max(time, report.time + phase.gap)
     }
   }
@@ -184,9 +196,9 @@ fn Model.measure(self, queue: Str, now: Duration) -> (Duration, Duration) {
     since = time
   }
 
-  if @stalled(now).has(queue) { return (used, used) }
+  if @stalled(now).has(queue) or not @has_waiting(queue) { return (used, used) }
   for report in @reports[@reports_before_turn..] {
-    if report.queue == queue and report.change < 0 { departed += 1 }
+    if report.queue == queue and report.event is :depart { departed += 1 }
   }
 
   (used, used * (departed + count_in(@reports, queue)) / max(departed, 1))
@@ -276,9 +288,22 @@ fn compare(seed: Int, is_tiny: Bool, has_faults: Bool) {
 
     if rng.below(2) == 0 {
       queue = queues[rng.below(queues.size)]
-      change = if model.has_waiting(queue) and rng.below(10) < departures_in_ten { -1 } else { 1 }
-      if change < 0 { controller.depart(queue, now) } else { controller.arrive(queue, now) }
-      model.reports.push(Report { queue, time: now, change })
+      event: Event = if has_faults and rng.below(5) == 0 {
+        :recount(rng.below(3))
+      } else if model.has_waiting(queue) and rng.below(10) < departures_in_ten {
+        :depart
+      } else {
+        :arrive
+      }
+
+      match event {
+        :arrive => controller.arrive(queue, now)
+        :depart => controller.depart(queue, now)
+        :recount(count) => controller.recount(queue, count, now)
+      }
+
+      model.reports.push(Report { queue, time: now, event })
+      expect controller.waiting(queue) == count_in(model.reports, queue)
       continue
     }
 

@@ -35,6 +35,29 @@ test "a missed departure ends the turn as stalled, and the queue keeps its count
   expect second.reason == :thinned_out and second.stalled.is_empty() and second.next == 0
 }
 
+test "each change of count puts off a stall, but the same count again doesn't" {
+  var bridge = started(east, ["east"])
+  expect bridge.advance(23s) == Advice { action: :rest(0), until: none }
+  bridge.arrive("east", 100s)
+  expect bridge.advance(100s).action == :rest(0)
+  bridge.arrive("west", 101s)
+  expect bridge.advance(101s) == Advice { action: :keep(0), until: 105s }
+  bridge.depart("east", 102s)
+  expect bridge.advance(102s) == Advice { action: :keep(0), until: 107s }
+  bridge.recount("east", 1, 104s)
+  expect bridge.advance(104s) == Advice { action: :keep(0), until: 107s }
+
+  ending = end_at(edit bridge, 107s)
+  expect ending.reason == :stalled
+  expect ending.usage == Usage { planned: 15.5s, length: 92s, rested: 86s, used: 2s, needed: 2s }
+}
+
+test "a recount that gives a different count puts off a stall" {
+  var bridge = started(east, ["east", "west"])
+  bridge.recount("east", 2, 22s)
+  expect bridge.advance(23s) == Advice { action: :keep(0), until: 27s }
+}
+
 test "a stalled turn gets its minimum and its gap" {
   var bridge = started(Phase { ..east, stall_time: 1s }, ["east", "west"])
   expect bridge.advance(20s) == Advice { action: :keep(0), until: 23s }
