@@ -2,7 +2,7 @@
 
 must only panic explicitly
 
-import ./usage { time_to_clear }
+import ./usage { Percent, share_of, time_to_clear }
 
 const largest_recount = 1_000_000_000
 
@@ -12,6 +12,7 @@ pub type ReportError =
   | nobody_waiting(Text)
   | time_went_back
   | count_out_of_range(Int)
+  | load_out_of_range(Int)
 
 ReportError is Shown {
   fn text(self) -> Text {
@@ -20,6 +21,7 @@ ReportError is Shown {
       :nobody_waiting(name) => "nobody is waiting in the queue {name}"
       :time_went_back => "the time is earlier than that of the call before"
       :count_out_of_range(count) => "a recount has to be from 0 to {largest_recount}, not {count}"
+      :load_out_of_range(percent) => "an assumed load has to be from 0 to 100%, not {percent}%"
     }
   }
 }
@@ -29,7 +31,10 @@ type Queue {
   last_arrival: Duration? = none,
   is_served: Bool = false,
   meter: Meter = Meter {},
+  // It only has one while its count is lost.
+  assumed_load: Percent? = none,
 }
+  claim if @assumed_load is not none { @waiting == 1 }
 
 // What a queue has done since its latest turn started.
 type Meter {
@@ -42,9 +47,14 @@ type Meter {
 
 fn Queue.is_held_up(self) -> Bool { @waiting > 0 and not @is_served }
 
+fn Queue.is_lost(self) -> Bool { @assumed_load is not none }
+
+// Whether it's known to have someone waiting.
+fn Queue.is_busy(self) -> Bool { @waiting > 0 and not @is_lost() }
+
 // When it stalls if its count stands still, or none if it never does.
 fn Queue.stalls_at(self, stall_time: Duration?) -> Duration? {
-  if @waiting == 0 { return none }
+  if not @is_busy() { return none }
   Duration.checked_from_micros(@meter.still_since.micros() + (try stall_time).micros())
 }
 
@@ -54,7 +64,7 @@ fn Queue.is_stalled(self, stall_time: Duration?, now: Duration) -> Bool {
 
 // None of a stretch of standing still is used time, once it has reached the stall time.
 fn Queue.busy_by(self, stall_time: Duration?, now: Duration) -> Duration {
-  if @waiting == 0 or @is_stalled(stall_time, now) { return @meter.busy }
+  if not @is_busy() or @is_stalled(stall_time, now) { return @meter.busy }
   @meter.busy + (now - @meter.still_since)
 }
 
@@ -68,10 +78,13 @@ pub type Queues {
   by_name: Map<Text, Queue>,
   // How many queues are held up. It's kept so that a report needn't look at every queue.
   held_up: Size = 0,
+  // How many of those that are being served are lost, so that advice needn't look at each.
+  lost_in_turn: Size = 0,
   // That of the latest turn to start.
   pub readonly stall_time: Duration? = none,
 }
   claim @held_up == @by_name.values().count(queue => queue.is_held_up())
+  claim @lost_in_turn == @by_name.values().count(queue => queue.is_served and queue.is_lost())
 
 pub fn Queues.new(names: [Text]) -> Queues {
   claim every name: Text {
@@ -89,6 +102,11 @@ pub fn Queues.new(names: [Text]) -> Queues {
 pub fn Queues.waiting(self, name: Str) -> Size? { @by_name.get(name)?.waiting }
 
 pub fn Queues.has_waiting(self, name: Str) -> Bool { @waiting(name) is some(count) and count > 0 }
+
+// Returns none if there's no such queue.
+pub fn Queues.is_lost(self, name: Str) -> Bool? { @by_name.get(name)?.is_lost() }
+
+pub fn Queues.is_any_lost_in_turn(self) -> Bool { @lost_in_turn > 0 }
 
 // Whether someone is waiting in a queue that isn't being served.
 pub fn Queues.is_any_held_up(self) -> Bool {
@@ -132,6 +150,7 @@ pub fn Queues.arrive(edit self, name: Str, now: Duration) fails ReportError {
   claim if fails { identical(self, old self) } else { @differs_by(old self, name, 1) }
 
   edit queue = @by_name.get(name) else fail :unknown_queue(name)
+  if queue.is_lost() { return }
   queue.run_meter(@stall_time, now)
   queue.waiting += 1
   queue.last_arrival = now
@@ -148,6 +167,7 @@ pub fn Queues.depart(edit self, name: Str, now: Duration) fails ReportError {
   claim if fails { identical(self, old self) } else { @differs_by(old self, name, -1) }
 
   edit queue = @by_name.get(name) else fail :unknown_queue(name)
+  if queue.is_lost() { return }
   if queue.waiting == 0 { fail :nobody_waiting(name) }
   queue.run_meter(@stall_time, now)
   queue.waiting -= 1
@@ -160,11 +180,23 @@ pub fn Queues.recount(edit self, name: Str, count: Int, now: Duration) fails Rep
   if not (0 <= count <= largest_recount) { fail :count_out_of_range(count) }
 
   // The same count again isn't a change, so it doesn't put off a stall.
-  if count == queue.waiting { return }
+  if count == queue.waiting and not queue.is_lost() { return }
   queue.run_meter(@stall_time, now)
   if queue.is_held_up() { @held_up -= 1 }
+  if queue.is_served and queue.is_lost() { @lost_in_turn -= 1 }
+  queue.assumed_load = none
   queue.waiting = count
   if queue.is_held_up() { @held_up += 1 }
+}
+
+pub fn Queues.lose(edit self, name: Str, percent: Int, now: Duration) fails ReportError {
+  edit queue = @by_name.get(name) else fail :unknown_queue(name)
+  load = Percent.of(percent) else fail :load_out_of_range(percent)
+  queue.run_meter(@stall_time, now)
+  if queue.waiting == 0 and not queue.is_served { @held_up += 1 }
+  if queue.is_served and not queue.is_lost() { @lost_in_turn += 1 }
+  queue.waiting = 1
+  queue.assumed_load = load
 }
 
 // Starts serving these queues, and measuring them.
@@ -180,6 +212,7 @@ pub fn Queues.start_turn(edit self, names: [Text], now: Duration, stall_time: Du
 
     edit queue = @by_name.get(name) else panic("every phase's queues are known")
     if queue.is_held_up() { @held_up -= 1 }
+    if queue.is_lost() and not queue.is_served { @lost_in_turn += 1 }
     queue.is_served = true
     queue.meter = Meter { still_since: now }
   }
@@ -196,22 +229,37 @@ pub fn Queues.end_turn(edit self, names: [Text]) {
 
     edit queue = @by_name.get(name) else panic("every phase's queues are known")
     if queue.is_served and queue.waiting > 0 { @held_up += 1 }
+    if queue.is_served and queue.is_lost() { @lost_in_turn -= 1 }
     queue.is_served = false
   }
 }
 
 // Returns the time that these queues have used since `start_turn`, and the time they needed.
-// They're served side by side, so each is that of the busiest, and not their sum.
-pub fn Queues.measure(self, names: [Text], now: Duration) -> (Duration, Duration) {
+// They're served side by side, so each is that of the busiest, and not their sum. A lost queue
+// has needed its share of the time since `last_ended`.
+pub fn Queues.measure(
+  self,
+  names: [Text],
+  last_ended: Duration,
+  now: Duration,
+) -> (Duration, Duration) {
   claim 0s <= result.0 and 0s <= result.1
 
   var used = 0s, needed = 0s
   for name in names {
     queue = @by_name.get(name) else panic("every phase's queues are known")
     busy = queue.busy_by(@stall_time, now)
-    left = if queue.is_stalled(@stall_time, now) { 0 } else { queue.waiting }
     used = max(used, busy)
-    needed = max(needed, time_to_clear(busy, queue.meter.departed, left))
+    needed = max(
+      needed,
+      if queue.assumed_load is some(load) {
+        share_of(now - last_ended, load)
+      } else if queue.is_stalled(@stall_time, now) {
+        busy
+      } else {
+        time_to_clear(busy, queue.meter.departed, queue.waiting)
+      },
+    )
   }
 
   (used, needed)

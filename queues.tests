@@ -32,11 +32,11 @@ test "only the time with someone waiting since the turn started is measured" {
   queues.depart("east", 12s)
   queues.arrive("east", 15s)
   queues.depart("east", 17s)
-  expect queues.measure(["east", "west"], 20s) == (4s, 4s)
+  expect queues.measure(["east", "west"], 0s, 20s) == (4s, 4s)
 
   for _ in 0..3 { queues.arrive("west", 20s) }
   queues.depart("west", 23s)
-  expect queues.measure(["east", "west"], 23s) == (4s, 9s)
+  expect queues.measure(["east", "west"], 0s, 23s) == (4s, 9s)
 }
 
 test "a queue is held up while it has someone and the turn doesn't serve it" {
@@ -69,4 +69,6 @@ test "a refusal says why" {
   expect "{ReportError.time_went_back}" == "the time is earlier than that of the call before"
   expect "{ReportError.count_out_of_range(-1)}"
     == "a recount has to be from 0 to 1000000000, not -1"
+  expect "{ReportError.load_out_of_range(101)}"
+    == "an assumed load has to be from 0 to 100%, not 101%"
 }

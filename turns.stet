@@ -141,6 +141,10 @@ pub fn Controller.serving(self) -> Size? {
 // How many the reports leave waiting in a queue, or none if no phase has that queue.
 pub fn Controller.waiting(self, queue: Str) -> Size? { @queues.waiting(queue) }
 
+// Whether a queue's count has been lost and not recounted since, or none if no phase has that
+// queue.
+pub fn Controller.is_lost(self, queue: Str) -> Bool? { @queues.is_lost(queue) }
+
 // The share of all time, from 0 to 1, that a phase's work has lately needed, or none if there's no
 // such phase. A total near 1 or above means that the server can't keep up, or has a backlog.
 // Work that comes in batches can show that much on a server that does keep up.
@@ -199,11 +203,21 @@ pub fn Controller.depart(edit self, queue: Str, now: Duration) fails ReportError
 }
 
 // Reports a queue's true count, from 0 to 1,000,000,000. It's neither an arrival nor a departure,
-// and the time that has already been measured stands.
+// and the time that has already been measured stands. If the count was lost, it no longer is.
 pub fn Controller.recount(edit self, queue: Str, count: Int, now: Duration) fails ReportError {
   if now < @latest_time { fail :time_went_back }
   was_wanted = @is_wanted_elsewhere()
   @queues.recount(queue, count, now)
+  if not was_wanted and @is_wanted_elsewhere() { @clock_began = now }
+  @latest_time = now
+}
+
+// Reports that a queue's count is lost, with the share of all time to assume that it needs, from 0
+// to 100. Until it's recounted, its count is 1, whatever arrivals and departures are reported.
+pub fn Controller.lose(edit self, queue: Str, percent: Int, now: Duration) fails ReportError {
+  if now < @latest_time { fail :time_went_back }
+  was_wanted = @is_wanted_elsewhere()
+  @queues.lose(queue, percent, now)
   if not was_wanted and @is_wanted_elsewhere() { @clock_began = now }
   @latest_time = now
 }
@@ -252,7 +266,8 @@ fn Controller.advance_turn(edit self) -> Advice {
   if not @is_wanted_elsewhere() { return Advice { action: :rest(@phase), until: none } }
 
   planned = @plan.turns[@phase]
-  longest = min(planned + spare_time(@histories, @phase), @plan.cycle)
+  spare = if @queues.is_any_lost_in_turn() { 0s } else { spare_time(@histories, @phase) }
+  longest = min(planned + spare, @plan.cycle)
   thins_out = @thins_out_after()
   if thins_out is some(length) and @elapsed() >= length {
     return @end_turn(if @has_waiting(@layout.phases[@phase]) { :stalled } else { :thinned_out })
@@ -343,7 +358,8 @@ fn Controller.changeover_to(self, next: Size) -> Duration {
 }
 
 fn Controller.measure_turn(self) -> Usage {
-  (used, needed) = @queues.measure(@layout.phases[@phase].queues, @latest_time)
+  last_ended = @histories[@phase].updated_at
+  (used, needed) = @queues.measure(@layout.phases[@phase].queues, last_ended, @latest_time)
   Usage {
     planned: @plan.turns[@phase],
     length: @elapsed(),

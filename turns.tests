@@ -92,13 +92,14 @@ test "a refused call changes nothing, not even the time" {
   expect bridge.advance(4s).action == :rest(0)
 }
 
-type Call = arrive | depart | recount | advance
+type Call = arrive | depart | recount | lose | advance
 
 fn Controller.make(edit self, call: Call, now: Duration) {
   match call {
     :arrive => @arrive("east", now)
     :depart => @depart("east", now)
     :recount => @recount("east", 2, now)
+    :lose => @lose("east", 20, now)
     :advance => _ = @advance(now)
   }
 }

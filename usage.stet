@@ -2,6 +2,8 @@
 
 must only panic explicitly
 
+pub type Percent = Int where 0 <= it <= 100
+
 pub data Usage {
   planned: Duration,
   // How long the turn really lasted.
@@ -9,11 +11,12 @@ pub data Usage {
   // The time from its start to its clock's latest start. The clock only runs while someone is
   // waiting whom the turn can't serve.
   rested: Duration = 0s,
-  // How much of its length its busiest queue had someone waiting, apart from any stretch of
-  // standing still that reached the stall time.
+  // How much of its length its busiest queue had someone waiting, apart from time spent lost and
+  // any stretch of standing still that reached the stall time.
   used: Duration,
   // How long it would have taken to clear every queue, at the pace that each was served. It's more
-  // than `used` if anyone was left behind in a queue that isn't stalled.
+  // than `used` if anyone was left behind in a queue that isn't stalled. A lost queue has needed
+  // its assumed share of the time since the phase's previous turn or skip, whatever it used.
   needed: Duration,
 }
 
@@ -32,4 +35,9 @@ pub fn time_to_clear(busy: Duration, departed: Size, left: Size) -> Duration {
 
   // Like all arithmetic on Durations, this stops at the longest one.
   busy + (busy.micros().mul_div(left, departed, :floor) else Int.max_value()) * 1us
+}
+
+// Rounds down to a microsecond.
+pub fn share_of(time: Duration, percent: Percent) -> Duration {
+  Int(i128(time.micros()) * percent / 100) * 1us
 }

@@ -5,6 +5,10 @@ expect time_to_clear(10us, 3, 1) == 13us
 expect time_to_clear(0s, 0, 3) == 0s
 expect time_to_clear(1000h, 1_000_000, 1_000_000) == 2000h
 
+expect share_of(65.5s, 20) == 13.1s
+expect share_of(199us, 1) == 1us
+expect share_of((1 << 60) * 1us, 50) == (1 << 59) * 1us
+
 expect Usage { planned: 10s, length: 10s, used: 10s, needed: 15s }.saturation() == 1.5
 
 test "saturation is measured against the plan, however long the turn really was" {

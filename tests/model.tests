@@ -8,7 +8,10 @@ import turns { Advice, Controller, Ending, Phase, Plan, Reason, Usage }
 const roads: List<Text> = ["a", "b", "c", "d", "e"]
 const million = 1_000_000
 
-type Event = arrive | depart | recount(Int)
+type Event = arrive | depart | recount(Int) | lose(Int)
+
+// A lost queue has a load in percent.
+type State = counted(Int) | lost(Int)
 
 data Report { queue: Text, time: Duration, event: Event }
 
@@ -45,18 +48,35 @@ fn Model.new(phases: List<Phase>) -> Model {
 }
 
 fn count_in(reports: [Report], queue: Str) -> Int {
-  var count = 0
+  match state_in(reports, queue) {
+    :counted(count) => count
+    :lost(_) => 1
+  }
+}
+
+fn state_in(reports: [Report], queue: Str) -> State {
+  var state = State.counted(0)
   for report in reports {
     if report.queue != queue { continue }
-    count = match report.event {
-      :arrive => count + 1
-      :depart => count - 1
-      :recount(found) => found
+    state = match (report.event, state) {
+      (:recount(count), _) => :counted(count)
+      (:lose(percent), _) => :lost(percent)
+      (_, :lost(_)) => state
+      (:arrive, :counted(count)) => :counted(count + 1)
+      (:depart, :counted(count)) => :counted(count - 1)
     }
   }
 
-  count
+  state
 }
+
+// A lost queue's arrivals and departures change nothing but the time.
+fn Model.report(edit self, report: Report) {
+  if report.event is :arrive | :depart and @is_lost(report.queue) { return }
+  @reports.push(report)
+}
+
+fn Model.is_lost(self, queue: Str) -> Bool { state_in(@reports, queue) is :lost(_) }
 
 fn Model.has_waiting(self, queue: Str) -> Bool { count_in(@reports, queue) > 0 }
 
@@ -103,6 +123,7 @@ fn Model.clock_start(self) -> Duration {
 }
 
 fn Model.extension(self) -> Duration {
+  if @phases[@phase].queues.any(queue => @is_lost(queue)) { return 0s }
   others = @pasts[..@phase] + @pasts[@phase + 1..]
   max(others.sum(past => (past.planned + past.rested - past.length).micros()), 0) * 1us
 }
@@ -111,7 +132,7 @@ fn Model.extension(self) -> Duration {
 fn Model.changes(self, queue: Str) -> List<Size> {
   var changes = List<Size>()
   for at in @reports_before_turn..@reports.size {
-    if count_in(@reports[..at], queue) != count_in(@reports[..at + 1], queue) { changes.push(at) }
+    if state_in(@reports[..at], queue) != state_in(@reports[..at + 1], queue) { changes.push(at) }
   }
 
   changes
@@ -119,7 +140,7 @@ fn Model.changes(self, queue: Str) -> List<Size> {
 
 // When one of the turn's queues will have had someone and stood still for the stall time.
 fn Model.stall_at(self, queue: Str) -> Duration? {
-  if not @has_waiting(queue) { return none }
+  if not @has_waiting(queue) or @is_lost(queue) { return none }
   still_since = @changes(queue).last().map(at => @reports[at].time) else @starts
   @phases[@phase].stall_time.map(stall_time => still_since + stall_time)
 }
@@ -192,8 +213,13 @@ fn Model.measure(self, queue: Str, now: Duration) -> (Duration, Duration) {
   for at in @changes(queue) + [@reports.size] {
     time = @reports.get(at)?.time else now
     has_stalled = @phases[@phase].stall_time is some(stall_time) and time - since >= stall_time
-    if count_in(@reports[..at], queue) > 0 and not has_stalled { used += time - since }
+    was_busy = state_in(@reports[..at], queue) is :counted(count) and count > 0
+    if was_busy and not has_stalled { used += time - since }
     since = time
+  }
+
+  if state_in(@reports, queue) is :lost(percent) {
+    return (used, (now - @pasts[@phase].ended) * percent / 100)
   }
 
   if @stalled(now).has(queue) or not @has_waiting(queue) { return (used, used) }
@@ -289,7 +315,7 @@ fn compare(seed: Int, is_tiny: Bool, has_faults: Bool) {
     if rng.below(2) == 0 {
       queue = queues[rng.below(queues.size)]
       event: Event = if has_faults and rng.below(5) == 0 {
-        :recount(rng.below(3))
+        if rng.below(4) == 0 { :lose(rng.below(101)) } else { :recount(rng.below(3)) }
       } else if model.has_waiting(queue) and rng.below(10) < departures_in_ten {
         :depart
       } else {
@@ -300,10 +326,12 @@ fn compare(seed: Int, is_tiny: Bool, has_faults: Bool) {
         :arrive => controller.arrive(queue, now)
         :depart => controller.depart(queue, now)
         :recount(count) => controller.recount(queue, count, now)
+        :lose(percent) => controller.lose(queue, percent, now)
       }
 
-      model.reports.push(Report { queue, time: now, event })
+      model.report(Report { queue, time: now, event })
       expect controller.waiting(queue) == count_in(model.reports, queue)
+      expect controller.is_lost(queue) == model.is_lost(queue)
       continue
     }
 
