@@ -6,6 +6,7 @@ import turns { Advice, Controller, Ending, Phase }
 type Road = a | b | c | d
 type Seconds = Int where 0 <= it <= 12
 type Dropped = Int where 0 <= it <= 3
+type Count = Int where 0 <= it <= 2
 
 data Sketch {
   road: Road,
@@ -15,9 +16,11 @@ data Sketch {
   to_first: Seconds,
   gap: Seconds,
   must_clear: Bool,
+  stall_time: Seconds?,
 }
 
 type Step = arrive(Road) | depart(Road) | run(Seconds) | oversleep(Seconds)
+type FaultyStep = plain(Step) | recount(Road, Count) | lose(Road, Seconds)
 
 type Watcher {
   phases: List<Phase>,
@@ -25,6 +28,10 @@ type Watcher {
   controller: Controller,
   now: Duration = 0s,
   waiting: List<Text> = [],
+  lost: Set<Text> = Set(),
+  // When each queue's count last changed, and when it last had an arrival.
+  moved_at: Map<Text, Duration> = Map(),
+  arrived_at: Map<Text, Duration> = Map(),
   served: Size? = none,
   last_served: Size? = none,
   changed_at: Duration = 0s,
@@ -47,6 +54,7 @@ fn Watcher.new(sketches: [Sketch], slack: Duration) -> Watcher {
       changeover: sketch.changeover * 1s,
       gap: sketch.gap * 1s,
       must_clear: sketch.must_clear,
+      stall_time: sketch.stall_time.map(seconds => (seconds + 1) * 1s),
     }
 
     if sketch.also is some(road) { phase.queues.push(road.name) }
@@ -60,9 +68,13 @@ fn Watcher.new(sketches: [Sketch], slack: Duration) -> Watcher {
 
 fn Watcher.take_step(edit self, step: Step) {
   match step {
-    :arrive(road) => if @phases.any(phase => phase.queues.has(road.name)) {
+    :arrive(road) if @lost.has(road.name) => @controller.arrive(road.name, @now)
+    :depart(road) if @lost.has(road.name) => @controller.depart(road.name, @now)
+    :arrive(road) => if @is_known(road) {
       @controller.arrive(road.name, @now)
       @waiting.push(road.name)
+      @moved_at[road.name] = @now
+      @arrived_at[road.name] = @now
       @standing = none
     } else {
       expect @controller.arrive(road.name, @now) fails :unknown_queue(_)
@@ -70,6 +82,7 @@ fn Watcher.take_step(edit self, step: Step) {
     :depart(road) => if @waiting.find(road.name) is some(at) {
       @controller.depart(road.name, @now)
       _ = @waiting.remove(at)
+      @moved_at[road.name] = @now
       _ = @turns_missed.swap_remove(road.name)
       @standing = none
     } else {
@@ -83,6 +96,58 @@ fn Watcher.take_step(edit self, step: Step) {
   }
 
   @watch_clock()
+}
+
+fn Watcher.take_faulty_step(edit self, step: FaultyStep) {
+  match step {
+    :plain(plain) => @take_step(plain)
+    :recount(road, count) => if @is_known(road) {
+      @controller.recount(road.name, count, @now)
+      @set_count(road.name, count)
+      _ = @lost.swap_remove(road.name)
+    } else {
+      expect @controller.recount(road.name, count, @now) fails :unknown_queue(_)
+    }
+    :lose(road, twelfths) => if @is_known(road) {
+      @controller.lose(road.name, twelfths * 100 / 12, @now)
+      @lost.add(road.name)
+      @set_count(road.name, 1)
+    } else {
+      expect @controller.lose(road.name, 0, @now) fails :unknown_queue(_)
+    }
+  }
+
+  @watch_clock()
+}
+
+fn Watcher.set_count(edit self, queue: Text, count: Count) {
+  if @count(queue) == count and not @lost.has(queue) { return }
+  @waiting.retain(other => other != queue)
+  @waiting.grow_by(count, queue)
+  if count == 0 { _ = @turns_missed.swap_remove(queue) }
+  @moved_at[queue] = @now
+  @standing = none
+}
+
+fn Watcher.count(self, queue: Str) -> Size { @waiting.count(other => other == queue) }
+
+fn Watcher.is_known(self, road: Road) -> Bool { @phases.any(phase => phase.queues.has(road.name)) }
+
+fn Watcher.has_lost(self, phase: Phase) -> Bool { phase.queues.any(queue => @lost.has(queue)) }
+
+// Whether this one of the turn's queues has someone who isn't stalled.
+fn Watcher.has_work(self, phase: Phase, queue: Str) -> Bool {
+  stood_still = @now - max(@changed_at, @moved_at.get(queue) else 0s)
+  has_stalled = phase.stall_time is some(stall_time) and stood_still >= stall_time
+  @lost.has(queue) or (@waiting.has(queue) and not has_stalled)
+}
+
+// Whether the turn has had its minimum and its gap, and all its queues are empty or stalled.
+fn Watcher.is_spent(self, phase: Phase) -> Bool {
+  @now - @changed_at >= phase.minimum and phase.queues.all(queue => {
+    is_in_gap = @arrived_at.get(queue) is some(time) and @now - time < phase.gap
+    not is_in_gap and not @has_work(phase, queue)
+  })
 }
 
 fn Watcher.watch_clock(edit self) {
@@ -100,6 +165,8 @@ fn Watcher.watch(edit self) {
     :start(phase) => @watch_start(phase)
     :keep(phase) | :extend(phase) => {
       expect @served == phase and @clock() < @controller.plan.cycle
+      expect not @is_spent(@phases[phase])
+      if @has_lost(@phases[phase]) { expect @clock() < @controller.plan.turns[phase] }
     }
     :rest(phase) => {
       expect @served == phase and @waiting.all(queue => @phases[phase].queues.has(queue))
@@ -108,6 +175,10 @@ fn Watcher.watch(edit self) {
   }
 
   expect @controller.serving() == @served
+  for road in Road.all {
+    if @is_known(road) { expect @controller.waiting(road.name) == @count(road.name) }
+  }
+
   @watch_clock()
   @watch_until(advice)
 
@@ -149,13 +220,15 @@ fn Watcher.watch_start(edit self, phase: Size) {
 fn Watcher.watch_end(edit self, ending: Ending) {
   expect @served == ending.phase
   length = @now - @changed_at
-  expect length >= @phases[ending.phase].minimum
+  phase = @phases[ending.phase]
+  expect length >= phase.minimum
   expect ending.usage.length == length and ending.usage.rested == length - @clock()
-  if @phases[ending.phase].queues.any(queue => @waiting.has(queue)) {
+  if phase.queues.any(queue => @waiting.has(queue)) and not @is_spent(phase) {
     expect @clock() >= ending.usage.planned
   }
 
-  expect 0s <= ending.usage.used <= min(length, ending.usage.needed)
+  expect 0s <= ending.usage.used <= length
+  expect ending.usage.used <= ending.usage.needed or @has_lost(phase)
 
   var passed = List<Size>(), next = (ending.phase + 1) % @phases.size
   while not @phases[next].queues.any(queue => @waiting.has(queue)) {
@@ -188,9 +261,23 @@ test "the rules hold, whatever is reported and however late the calls are" (
   slack: Seconds,
   steps: List<Step>,
 ) {
-  var watcher = Watcher.new(sketches[dropped..], slack * 10s)
+  plain = sketches[dropped..].map(sketch => Sketch { ..sketch, stall_time: none })
+  var watcher = Watcher.new(plain, slack * 10s)
   for step in steps {
     watcher.take_step(step)
+    watcher.watch()
+  }
+}
+
+test "they hold with stalls, recounts and lost queues too" (
+  sketches: [Sketch; 4],
+  dropped: Dropped,
+  slack: Seconds,
+  steps: List<FaultyStep>,
+) {
+  var watcher = Watcher.new(sketches[dropped..], slack * 10s)
+  for step in steps {
+    watcher.take_faulty_step(step)
     watcher.watch()
   }
 }
