@@ -85,13 +85,16 @@ pub type Queues {
 }
   claim @held_up == @by_name.values().count(queue => queue.is_held_up())
   claim @lost_in_turn == @by_name.values().count(queue => queue.is_served and queue.is_lost())
+  claim if @stall_time is some(time) { time > 0s }
 
 pub fn Queues.new(names: [Text]) -> Queues {
   claim every name: Text {
     result.waiting(name) == if names.has(name) { some(0) } else { none }
   }
 
-  claim every name: Text { not result.is_served(name) }
+  claim every name: Text {
+    not result.is_served(name) and result.is_lost(name) != true and result.arrived_at(name) is none
+  }
 
   var by_name = Map<Text, Queue>()
   for name in names { by_name[name] = Queue {} }
@@ -106,7 +109,11 @@ pub fn Queues.has_waiting(self, name: Str) -> Bool { @waiting(name) is some(coun
 // Returns none if there's no such queue.
 pub fn Queues.is_lost(self, name: Str) -> Bool? { @by_name.get(name)?.is_lost() }
 
-pub fn Queues.is_any_lost_in_turn(self) -> Bool { @lost_in_turn > 0 }
+pub fn Queues.is_any_lost_in_turn(self) -> Bool {
+  claim result == any name: Text { @is_served(name) and @is_lost(name) == true }
+
+  @lost_in_turn > 0
+}
 
 // Whether someone is waiting in a queue that isn't being served.
 pub fn Queues.is_any_held_up(self) -> Bool {
@@ -117,12 +124,25 @@ pub fn Queues.is_any_held_up(self) -> Bool {
 
 // When someone last joined any of these queues, or none if nobody ever has.
 pub fn Queues.last_arrival(self, names: [Text]) -> Duration? {
+  claim every name in names {
+    if @arrived_at(name) is some(time) { result is some(last) and time <= last }
+  }
+
+  claim result is none or any name in names { @arrived_at(name) == result }
+
   names.filter_map(name => @by_name.get(name)?.last_arrival).max()
 }
 
 // When all of the turn's queues are empty or stalled if their counts stand still, or none if they
 // never are.
 pub fn Queues.idle_from(self, names: [Text]) -> Duration? {
+  claim every now: Duration {
+    if now >= 0s {
+      (result is some(from) and from <= now)
+        == every name in names { not @has_waiting(name) or @has_stalled(name, now) }
+    }
+  }
+
   var time = 0s
   for name in names {
     queue = @by_name.get(name) else panic("every phase's queues are known")
@@ -134,10 +154,18 @@ pub fn Queues.idle_from(self, names: [Text]) -> Duration? {
 
 // Those of the turn's queues that are stalled, once each and in the order given.
 pub fn Queues.stalled(self, names: [Text], now: Duration) -> List<Text> {
+  claim every name: Text {
+    result.has(name) == (names.has(name) and @has_stalled(name, now))
+  }
+
   if @stall_time is none { return [] }
 
   var stalled = Set<Text>()
-  for name in names {
+  for at, name in names {
+    invariant every other: Text {
+      stalled.has(other) == (names[..at].has(other) and @has_stalled(other, now))
+    }
+
     queue = @by_name.get(name) else panic("every phase's queues are known")
     if queue.is_stalled(@stall_time, now) { stalled.add(name) }
   }
@@ -147,7 +175,11 @@ pub fn Queues.stalled(self, names: [Text], now: Duration) -> List<Text> {
 
 pub fn Queues.arrive(edit self, name: Str, now: Duration) fails ReportError {
   claim if (old self).waiting(name) is none { fails :unknown_queue(_) } else { succeeds }
-  claim if fails { identical(self, old self) } else { @differs_by(old self, name, 1) }
+  claim if fails or (old self).is_lost(name) == true {
+    identical(self, old self)
+  } else {
+    @differs_by(old self, name, 1) and @still_since(name) == now and @arrived_at(name) == now
+  }
 
   edit queue = @by_name.get(name) else fail :unknown_queue(name)
   if queue.is_lost() { return }
@@ -164,7 +196,13 @@ pub fn Queues.depart(edit self, name: Str, now: Duration) fails ReportError {
     some(_) => succeeds
   }
 
-  claim if fails { identical(self, old self) } else { @differs_by(old self, name, -1) }
+  claim if fails or (old self).is_lost(name) == true {
+    identical(self, old self)
+  } else {
+    @differs_by(old self, name, -1)
+      and @still_since(name) == now
+      and @arrived_at(name) == (old self).arrived_at(name)
+  }
 
   edit queue = @by_name.get(name) else fail :unknown_queue(name)
   if queue.is_lost() { return }
@@ -201,14 +239,18 @@ pub fn Queues.lose(edit self, name: Str, percent: Int, now: Duration) fails Repo
 
 // Starts serving these queues, and measuring them.
 pub fn Queues.start_turn(edit self, names: [Text], now: Duration, stall_time: Duration? = none) {
-  claim every name: Text { @waiting(name) == (old self).waiting(name) }
+  require if stall_time is some(time) { time > 0s }
+
+  claim every name: Text { @has_same_reports(old self, name) }
   claim every name: Text {
     @is_served(name) == ((old self).is_served(name) or names.has(name))
   }
 
+  claim every name in names { @still_since(name) == now }
+
   @stall_time = stall_time
   for name in names {
-    invariant every other: Text { @waiting(other) == (old self).waiting(other) }
+    invariant every other: Text { @has_same_reports(old self, other) }
 
     edit queue = @by_name.get(name) else panic("every phase's queues are known")
     if queue.is_held_up() { @held_up -= 1 }
@@ -219,13 +261,16 @@ pub fn Queues.start_turn(edit self, names: [Text], now: Duration, stall_time: Du
 }
 
 pub fn Queues.end_turn(edit self, names: [Text]) {
-  claim every name: Text { @waiting(name) == (old self).waiting(name) }
+  proved require every name in names { @waiting(name) is not none }
+
+  claim never panics
+  claim every name: Text { @has_same_reports(old self, name) }
   claim every name: Text {
     @is_served(name) == ((old self).is_served(name) and not names.has(name))
   }
 
   for name in names {
-    invariant every other: Text { @waiting(other) == (old self).waiting(other) }
+    invariant every other: Text { @has_same_reports(old self, other) }
 
     edit queue = @by_name.get(name) else panic("every phase's queues are known")
     if queue.is_served and queue.waiting > 0 { @held_up += 1 }
@@ -269,11 +314,42 @@ pub spec fn Queues.is_served(self, name: Str) -> Bool {
   @by_name.get(name) is some(queue) and queue.is_served
 }
 
+pub spec fn Queues.arrived_at(self, name: Str) -> Duration? { @by_name.get(name)?.last_arrival }
+
+pub spec fn Queues.still_since(self, name: Str) -> Duration? {
+  @by_name.get(name)?.meter.still_since
+}
+
+// It has someone, it isn't lost, and its count has stood still for the stall time.
+pub spec fn Queues.has_stalled(self, name: Str, now: Duration) -> Bool {
+  @has_waiting(name)
+    and @is_lost(name) == false
+    and @stall_time is some(stall_time)
+    and @still_since(name) is some(since)
+    and now.micros() - since.micros() >= stall_time.micros()
+}
+
+// What the reports have said of this queue is as it was.
+pub spec fn Queues.has_same_reports(self, before: Queues, name: Str) -> Bool {
+  @waiting(name) == before.waiting(name)
+    and @is_lost(name) == before.is_lost(name)
+    and @arrived_at(name) == before.arrived_at(name)
+}
+
 // One queue's count has changed by this much, and no other has changed. The same ones are served.
 pub spec fn Queues.differs_by(self, before: Queues, name: Str, change: Int) -> Bool {
   before.waiting(name) is some(was)
     and @waiting(name) is some(count)
     and count == was + change
-    and (every other: Text { other == name or @waiting(other) == before.waiting(other) })
-    and every other: Text { @is_served(other) == before.is_served(other) }
+    and @is_lost(name) == false
+    and @differs_only_at(before, name)
+}
+
+// No other queue has changed, and the same ones are served.
+pub spec fn Queues.differs_only_at(self, before: Queues, name: Str) -> Bool {
+  every other: Text {
+    @is_served(other) == before.is_served(other)
+      and (other == name
+        or (@has_same_reports(before, other) and @still_since(other) == before.still_since(other)))
+  }
 }

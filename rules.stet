@@ -10,7 +10,9 @@ spec fn is_fresh(controller: Controller) -> Bool {
   controller.phase == 0
     and controller.stage_began == 0s
     and controller.latest_time == 0s
-    and (every queue: Text { not is_occupied(controller, queue) })
+    and (every queue: Text {
+      not is_occupied(controller, queue) and controller.queues.arrived_at(queue) is none
+    })
     and (every history in controller.histories { history.load == 0 })
     and (every time in controller.turn_ended { time == 0s })
     and is_planned_from_loads(controller)
@@ -22,8 +24,56 @@ spec fn changes_one_count(before: Controller, after: Controller, queue: Str, cha
   before.waiting(queue) is some(was)
     and after.waiting(queue) is some(count)
     and count == was + change
-    and every other: Text {
-      other == queue or after.waiting(other) == before.waiting(other)
+    and after.is_lost(queue) == false
+    and leaves_other_queues(before, after, queue)
+}
+
+spec fn leaves_other_queues(before: Controller, after: Controller, queue: Str) -> Bool {
+  every other: Text {
+    other == queue or after.queues.has_same_reports(before.queues, other)
+  }
+}
+
+// A served queue stands still from the call that starts the turn, changes its count or ends its
+// loss, and no other call puts that off.
+spec fn times_each_standstill(before: Controller, after: Controller) -> Bool {
+  every queue: Text {
+    if is_watched(after, queue) {
+      stands_still = is_watched(before, queue) and after.waiting(queue) == before.waiting(queue)
+      after.queues.still_since(queue)
+        == if stands_still { before.queues.still_since(queue) } else { some(after.latest_time) }
+    }
+  }
+}
+
+// It's being served, and it isn't lost.
+spec fn is_watched(controller: Controller, queue: Text) -> Bool {
+  controller.stage is :turn
+    and controller.layout.phases[controller.phase].queues.has(queue)
+    and controller.is_lost(queue) == false
+}
+
+spec fn is_stalled(controller: Controller, queue: Text, now: Duration) -> Bool {
+  is_watched(controller, queue)
+    and is_occupied(controller, queue)
+    and controller.layout.phases[controller.phase].stall_time is some(stall_time)
+    and controller.queues.still_since(queue) is some(since)
+    and now.micros() - since.micros() >= stall_time.micros()
+}
+
+// The turn has had its minimum and its gap, and all its queues are empty or stalled. These are sums
+// of Durations, so any gap is over once the turn has lasted the longest time that there is.
+spec fn is_spent(controller: Controller, now: Duration) -> Bool {
+  phase = controller.layout.phases[controller.phase]
+  elapsed = now - controller.stage_began
+  elapsed >= phase.minimum
+    and (every queue in phase.queues {
+      not is_occupied(controller, queue) or is_stalled(controller, queue, now)
+    })
+    and every queue in phase.queues {
+      if controller.queues.arrived_at(queue) is some(arrival) {
+        elapsed >= arrival - controller.stage_began + phase.gap
+      }
     }
 }
 
@@ -82,17 +132,18 @@ spec fn follows_the_rules(
       :keep(phase) | :extend(phase) => {
         phase == before.phase and stays and clock < before.plan.cycle.micros()
       }
-      :end(ending) => may_end(before, elapsed, clock) and hands_over(before, now, ending, after)
+      :end(ending) =>
+        may_end(before, now, elapsed, clock) and hands_over(before, now, ending, after)
     }
   }
 }
 
 // A turn always gets its minimum, and all of its planned time by its clock if it has someone to
-// serve.
-spec fn may_end(controller: Controller, elapsed: Int, clock: Int) -> Bool {
+// serve in a queue that isn't stalled.
+spec fn may_end(controller: Controller, now: Duration, elapsed: Int, clock: Int) -> Bool {
   phase = controller.layout.phases[controller.phase]
   elapsed >= phase.minimum.micros()
-    and (is_empty(controller, phase) or clock >= controller.plan.turns[controller.phase].micros())
+    and (is_spent(controller, now) or clock >= controller.plan.turns[controller.phase].micros())
 }
 
 // Service stops, and the changeover for the switch that's really being made begins now.
@@ -144,7 +195,7 @@ spec fn skips_nobody(controller: Controller, ending: Ending) -> Bool {
     and is_passed_over(ending.skipped, ending.phase, ending.next, phases.size)
     and every at, phase in phases {
       if lies_between(ending.phase, at, ending.next) or ending.skipped.has(at) {
-        is_empty(controller, phase)
+        is_empty(controller, phase) and not has_lost_queue(controller, phase)
       }
     }
 }
@@ -153,18 +204,28 @@ spec fn skips_nobody(controller: Controller, ending: Ending) -> Bool {
 spec fn is_truthful(controller: Controller, now: Duration, action: Action) -> Bool {
   is_overtime = now.micros() - controller.clock_began.micros()
     >= controller.plan.turns[controller.phase].micros()
+  phase = controller.layout.phases[controller.phase]
   match action {
     :wait | :start(_) | :rest(_) => true
-    :keep(_) => keeps_someone_waiting(controller) and not is_overtime
-    :extend(_) => keeps_someone_waiting(controller) and is_overtime
+    :keep(_) =>
+      keeps_someone_waiting(controller) and not is_overtime and not is_spent(controller, now)
+    :extend(_) => keeps_someone_waiting(controller)
+      and is_overtime
+      and not is_spent(controller, now)
+      and not has_lost_queue(controller, phase)
     :end(ending) => keeps_someone_waiting(controller)
       and describes_the_turn(controller, now, ending.usage)
+      and lists_the_stalled(controller, now, ending.stalled)
       and match ending.reason {
-        :thinned_out => is_empty(controller, controller.layout.phases[controller.phase])
-        :out_of_time => is_overtime
-        :stalled => not is_empty(controller, controller.layout.phases[controller.phase])
+        :thinned_out => is_spent(controller, now) and is_empty(controller, phase)
+        :stalled => is_spent(controller, now) and not is_empty(controller, phase)
+        :out_of_time => is_overtime and not is_spent(controller, now)
       }
   }
+}
+
+spec fn lists_the_stalled(controller: Controller, now: Duration, listed: [Text]) -> Bool {
+  every queue: Text { listed.has(queue) == is_stalled(controller, queue, now) }
 }
 
 spec fn describes_the_turn(controller: Controller, now: Duration, usage: Usage) -> Bool {
@@ -189,6 +250,17 @@ spec fn does_no_harm(before: Controller, after: Controller) -> Bool {
   is_safe_switch(before, after) and every at, phase in before.layout.phases {
     is_empty(before, phase) or keeps_its_place(before, after, at)
   }
+}
+
+// After a request for advice, nobody is left waiting on a turn that's spent, or on a lost queue
+// that has had its planned time. That covers a turn that has only just started.
+spec fn wastes_no_time(controller: Controller) -> Bool {
+  if not is_clock_running(controller) { return true }
+  now = controller.latest_time
+  not is_spent(controller, now)
+    and if has_lost_queue(controller, controller.layout.phases[controller.phase]) {
+      now - controller.clock_began < controller.plan.turns[controller.phase]
+    }
 }
 
 // Nobody is let in while another phase is being served, or while the last one or any that's
@@ -235,6 +307,10 @@ spec fn has_begun(controller: Controller, phase: Size, stage: Stage, time: Durat
 
 spec fn is_empty(controller: Controller, phase: Phase) -> Bool {
   every queue in phase.queues { not is_occupied(controller, queue) }
+}
+
+spec fn has_lost_queue(controller: Controller, phase: Phase) -> Bool {
+  any queue in phase.queues { controller.is_lost(queue) == true }
 }
 
 spec fn is_occupied(controller: Controller, queue: Text) -> Bool {

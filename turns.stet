@@ -83,6 +83,10 @@ pub type Controller {
   claim every queue: Text {
     @queues.is_served(queue) == (@stage is :turn and @layout.phases[@phase].queues.has(queue))
   }
+  claim if @stage is :turn { @queues.stall_time == @layout.phases[@phase].stall_time }
+  claim every queue: Text {
+    if @is_lost(queue) == true { @waiting(queue) == 1 }
+  }
   claim every pub method {
     identical(@layout, old @layout) and @latest_time >= old @latest_time
   }
@@ -90,6 +94,10 @@ pub type Controller {
     is_same_stage(old self, self) and is_same_plan(old self, self)
   }
   claim every pub method { keeps_the_clock(old self, self) }
+  claim every pub method { times_each_standstill(old self, self) }
+  claim every pub method except [arrive] {
+    every queue: Text { @queues.arrived_at(queue) == (old @queues).arrived_at(queue) }
+  }
   claim every pub method { notes_each_ending(old self, self) }
   claim every pub method { does_no_harm(old self, self) }
 
@@ -171,7 +179,14 @@ pub fn Controller.arrive(edit self, queue: Str, now: Duration) fails ReportError
     succeeds
   }
 
-  claim if fails { identical(self, old self) } else { changes_one_count(old self, self, queue, 1) }
+  claim if fails {
+    identical(self, old self)
+  } else if (old self).is_lost(queue) == true {
+    identical(@queues, old @queues)
+  } else {
+    changes_one_count(old self, self, queue, 1) and @queues.arrived_at(queue) == now
+  }
+
   claim if succeeds { @latest_time == now }
 
   if now < @latest_time { fail :time_went_back }
@@ -194,7 +209,14 @@ pub fn Controller.depart(edit self, queue: Str, now: Duration) fails ReportError
     succeeds
   }
 
-  claim if fails { identical(self, old self) } else { changes_one_count(old self, self, queue, -1) }
+  claim if fails {
+    identical(self, old self)
+  } else if (old self).is_lost(queue) == true {
+    identical(@queues, old @queues)
+  } else {
+    changes_one_count(old self, self, queue, -1)
+  }
+
   claim if succeeds { @latest_time == now }
 
   if now < @latest_time { fail :time_went_back }
@@ -205,6 +227,25 @@ pub fn Controller.depart(edit self, queue: Str, now: Duration) fails ReportError
 // Reports a queue's true count, from 0 to 1,000,000,000. It's neither an arrival nor a departure,
 // and the time that has already been measured stands. If the count was lost, it no longer is.
 pub fn Controller.recount(edit self, queue: Str, count: Int, now: Duration) fails ReportError {
+  claim never panics
+  claim if now < old @latest_time {
+    fails :time_went_back
+  } else if not has_queue(@layout.phases, queue) {
+    fails :unknown_queue(_)
+  } else if count < 0 or count > 1_000_000_000 {
+    fails :count_out_of_range(_)
+  } else {
+    succeeds
+  }
+
+  claim if fails { identical(self, old self) } else { leaves_other_queues(old self, self, queue) }
+  claim if succeeds {
+    @waiting(queue) is some(found)
+      and found == count
+      and @is_lost(queue) == false
+      and @latest_time == now
+  }
+
   if now < @latest_time { fail :time_went_back }
   was_wanted = @is_wanted_elsewhere()
   @queues.recount(queue, count, now)
@@ -215,6 +256,20 @@ pub fn Controller.recount(edit self, queue: Str, count: Int, now: Duration) fail
 // Reports that a queue's count is lost, with the share of all time to assume that it needs, from 0
 // to 100. Until it's recounted, its count is 1, whatever arrivals and departures are reported.
 pub fn Controller.lose(edit self, queue: Str, percent: Int, now: Duration) fails ReportError {
+  claim never panics
+  claim if now < old @latest_time {
+    fails :time_went_back
+  } else if not has_queue(@layout.phases, queue) {
+    fails :unknown_queue(_)
+  } else if percent < 0 or percent > 100 {
+    fails :load_out_of_range(_)
+  } else {
+    succeeds
+  }
+
+  claim if fails { identical(self, old self) } else { leaves_other_queues(old self, self, queue) }
+  claim if succeeds { @is_lost(queue) == true and @latest_time == now }
+
   if now < @latest_time { fail :time_went_back }
   was_wanted = @is_wanted_elsewhere()
   @queues.lose(queue, percent, now)
@@ -228,11 +283,13 @@ pub fn Controller.advance(edit self, now: Duration) -> Advice fails ReportError 
   claim never panics
   claim if now < old @latest_time { fails :time_went_back } else { succeeds }
   claim if fails { identical(self, old self) } else { @latest_time == now }
-  claim every queue: Text { @waiting(queue) == (old self).waiting(queue) }
+  claim every queue: Text { @queues.has_same_reports(old @queues, queue) }
   claim if succeeds { follows_the_rules(old self, now, result.action, self) }
   claim if succeeds {
     is_truthful(old self, now, result.action) and wakes_in_time(self, result)
   }
+
+  claim if succeeds { wastes_no_time(self) }
 
   if now < @latest_time { fail :time_went_back }
   @latest_time = now
@@ -260,8 +317,9 @@ fn Controller.advance_turn(edit self) -> Advice {
 
   claim follows_the_rules(old self, old @latest_time, result.action, self)
   claim is_truthful(old self, old @latest_time, result.action) and wakes_in_time(self, result)
-  claim every queue: Text { @waiting(queue) == (old self).waiting(queue) }
+  claim every queue: Text { @queues.has_same_reports(old @queues, queue) }
   claim identical(@layout, old @layout) and notes_each_ending(old self, self)
+  claim @stage is :changeover(_) or identical(@queues, old @queues)
 
   if not @is_wanted_elsewhere() { return Advice { action: :rest(@phase), until: none } }
 
@@ -291,6 +349,10 @@ fn Controller.advance_turn(edit self) -> Advice {
 // How long the turn is worth keeping if nothing more is reported, or none while it has someone to
 // serve in a queue that won't stall.
 fn Controller.thins_out_after(self) -> Duration? {
+  proved require @stage is :turn
+
+  claim (result is some(length) and @elapsed() >= length) == is_spent(self, @latest_time)
+
   phase = @layout.phases[@phase]
   idle_from = try @queues.idle_from(phase.queues)
   length = max(phase.minimum, idle_from - @stage_began)
@@ -305,8 +367,9 @@ fn Controller.end_turn(edit self, reason: Reason) -> Advice {
     and hands_over(old self, old @latest_time, ending, self)
     and ending.reason == reason
     and describes_the_turn(old self, old @latest_time, ending.usage)
+    and lists_the_stalled(old self, old @latest_time, ending.stalled)
   claim wakes_in_time(self, result)
-  claim every queue: Text { @waiting(queue) == (old self).waiting(queue) }
+  claim every queue: Text { @queues.has_same_reports(old @queues, queue) }
   claim identical(@layout, old @layout) and notes_each_ending(old self, self)
 
   is_waiting = @layout.phases.map(phase => @has_waiting(phase))
