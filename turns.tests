@@ -273,3 +273,15 @@ test "many busy queues don't make each call slow, even if another phase shares t
   var machine = started([crowded, each(west, crowded)], names.map(name => name[..]))
   for second in 5..10 { expect machine.advance(second * 1s).action == :rest(0) }
 }
+
+test "many queues can be recounted, lost and listed as stalled at once" {
+  names = List.filled_by(100_000, at => "order {at}")
+  var machine = started([Phase { ..east, queues: names + names, stall_time: 1s }, west], ["west"])
+  for name in names {
+    machine.lose(name, 100, 5s)
+    machine.recount(name, 1_000_000_000, 5s)
+  }
+
+  ending = machine.end_at(9s)
+  expect ending.reason == :stalled and ending.stalled == names
+}
