@@ -45,8 +45,10 @@ The package never reads a clock. `now` is the time since the controller was made
 |-|-|
 | `arrive(queue, now)` | Reports that someone has joined a queue. |
 | `depart(queue, now)` | Reports that someone has been served, or has given up. They count as waiting until then. |
+| `recount(queue, count, now)` | Reports a queue's true count, from 0 to 1,000,000,000. |
+| `lose(queue, percent, now)` | Reports that a queue's count is lost, with a load from 0 to 100% to assume until it's recounted. |
 | `advance(now)` | Returns an `action`, which it takes as done, and the time `until` which that stands. |
-| `serving()`, `waiting(queue)` | The phase that's being served, if any, and a queue's length. |
+| `serving()`, `waiting(queue)`, `is_lost(queue)` | The phase that's being served, if any, a queue's length, and whether its count is lost. |
 | `plan`, `load(phase)` | The planned `cycle`, `turns` and `changeovers`, and the share of all time that a phase needs. |
 
 Call `advance` on a regular tick, or else after each report and at `until`. A late call only makes a turn or a changeover longer, so a machine that can't stop mid-job can just call it between jobs.
@@ -57,13 +59,58 @@ Call `advance` on a regular tick, or else after each report and at `until`. A la
 | `:keep(phase)` | Carry on, within the planned turn. |
 | `:extend(phase)` | Carry on past the plan, on time that other phases left unused. |
 | `:rest(phase)` | Carry on, since nobody else is waiting. There's no `until`. |
-| `:end(ending)` | Stop, and change over to `ending.next`. It also has the `reason`, the phases that are `skipped`, and the turn's `usage`. |
+| `:end(ending)` | Stop, and change over to `ending.next`. It also has the `reason`, the phases that are `skipped`, the queues that are `stalled`, and the turn's `usage`. |
 | `:wait` | Serve nobody until the changeover is over. |
+
+## When a detector miscounts or dies
+A missed departure leaves someone in the count for good, so their phase takes all of its time in every cycle. To guard against that, give each phase a `stall_time`. A queue that's being served is stalled while it has someone waiting and its count has stood still for that long in this turn. The turn then ends as if that queue were empty, with the reason `:stalled`.
+
+**A stall time must exceed the slowest real service,** including the first of a turn. Otherwise turns are cut short with people still there, and their work is left out of the load.
+
+A stall doesn't change the count, so the phase still gets a turn in every round. To put that right, recount the queues that an ending lists:
+
+```stet
+import you/turns { Controller, Phase }
+
+// Ask a camera or a person here. Only answer 0 without looking if a queue can never be blocked,
+// since a phase whose counts are 0 is skipped until its next arrival.
+fn true_count(_queue: Str) -> Int { 0 }
+
+fn main() {
+  east = Phase {
+    queues: ["east"],
+    minimum: 8s,
+    changeover: 15s,
+    gap: 3s,
+    must_clear: true,
+    stall_time: 5s,
+  }
+
+  var bridge = Controller.new([east, Phase { ..east, queues: ["west"] }], longest_cycle: 150s)
+  for queue in ["east", "east", "west"] { bridge.arrive(queue, 0s) }
+  for second in 0..=30 {
+    now = second * 1s
+    if second == 19 { bridge.depart("east", now) }  // The other departure is missed.
+
+    if bridge.advance(now).action is :end(ending) {
+      for queue in ending.stalled {
+        Console.print("{now}: recounting {queue}")
+        bridge.recount(queue, true_count(queue), now)
+      }
+    }
+  }
+}
+```
+```text
+24s: recounting east
+```
+
+**To run a queue that has no detector,** call `bridge.lose("west", 20, 0s)` as soon as the controller is made, where 20 is the percent of all time that you expect its work to take. Do the same when a detector dies: the package can't tell a dead one from an empty queue, and would skip it forever. A lost queue counts as 1 and never stalls, so its phase gets its planned time in every round, and is never extended. The plan follows the load that you gave, and you can call `lose` again to replace that, as for a rush hour. Its arrivals and departures are accepted and ignored, until a `recount` ends the loss.
 
 ## How it decides
 - **Timing.** A turn's clock runs while someone is waiting whom it can't serve, so a rest doesn't use up the turn. If they all leave, it starts from zero at the next such arrival. The planned time and any extension go by that clock, and `usage.rested` is the time from the turn's start to its clock's latest start.
-- **Ending.** A turn ends once it has had its minimum, its queues are empty and nobody has arrived for `gap`, or else when its time is up by its clock. It only ends if someone is waiting whom it can't serve.
-- **Measuring.** `usage.used` is how long the turn's busiest queue had someone in it. `usage.needed` adds the time that those left behind would have taken, and `usage.saturation()` is that over `usage.planned` plus `usage.rested`. A phase's load is its needed time as a share of all time, averaged over about the last three cycles as they really ran. Those left behind count in every turn that leaves them, so **work that comes in batches can show a total load above 1 on a server that keeps up.**
+- **Ending.** A turn ends once it has had its minimum, its queues are empty or stalled and nobody has arrived for `gap`, or else when its time is up by its clock. It only ends if someone is waiting whom it can't serve.
+- **Measuring.** `usage.used` is how long the turn's busiest queue had someone in it. `usage.needed` adds the time that those left behind would have taken, and `usage.saturation()` is that over `usage.planned` plus `usage.rested`. Time spent lost isn't used, nor is any of a stretch of standing still that reaches the stall time, and those left in a stalled queue need nothing. A queue that's lost when its turn ends has needed its assumed share of the time since the phase's previous turn or skip. A phase's load is its needed time as a share of all time, averaged over about the last three cycles as they really ran. Those left behind count in every turn that leaves them, so **work that comes in batches can show a total load above 1 on a server that keeps up.**
 - **Planning.** Each new cycle is (1.5 × changeovers + minimums) / (1 − total load), after Webster's formula, up to `longest_cycle`. Every phase gets its minimum, and the rest is shared in proportion to load.
 
 ## What's proved
@@ -74,10 +121,13 @@ These hold for any phases, reports and times. They're about the advice, so they 
 - Every changeover gets the full duration that you gave for the switch from one turn to the very next. It's only made longer by as much as a marked phase needs to clear, and the first `advance` after it starts the turn.
 - No other phase starts until a marked phase's changeover to it has passed since the marked phase's latest turn ended, or since time zero if it has had none.
 - A turn's clock starts from zero when the turn starts with someone waiting whom it can't serve, or when such a person is reported while there's no other. It runs on for as long as there is one.
-- A started turn gets its minimum, counted from its start. While it has someone to serve, it gets all of the time that was planned for it, by its clock.
-- A phase with someone waiting is never skipped. When a turn ends, the next goes to the nearest phase in the order that has someone, and `skipped` lists just the phases in between, in order. So nobody waits through a whole round without their phase having a turn.
+- A started turn gets its minimum, counted from its start. While it has someone to serve in a queue that isn't stalled, it gets all of the time that was planned for it, by its clock.
+- Once a turn has had its minimum and its gap, and all its queues are empty or stalled, it keeps nobody waiting past the next `advance`. Just then does it end as `:thinned_out`, if they're all empty, or else as `:stalled`. Only an arrival in a queue that isn't lost restarts the gap.
+- An ending lists just the queues that are stalled then. A count stands still from the turn's start, its latest change or the end of its loss, so the same count again doesn't put off a stall.
+- A lost queue's count is 1, and it never stalls. Its turn is never extended, and ends at the first `advance` once its clock has reached the planned time.
+- A phase with someone waiting is never skipped, even if that's in a queue that has stalled or is lost. When a turn ends, the next goes to the nearest phase in the order that has someone, and `skipped` lists just the phases in between, in order. So nobody waits through a whole round without their phase having a turn.
 - A turn rests just when nobody is waiting whom it can't serve. Otherwise, once its clock has run for a whole planned cycle, it ends at the next `advance`.
-- `:keep` is only said while the turn's clock is within the planned time, and `:extend` and `:out_of_time` only once that's over. `:thinned_out` is only said of a phase with empty queues. An ending's `usage.planned`, `usage.length` and `usage.rested` are the turn's own.
+- `:keep` is only said while the turn's clock is within the planned time, and `:extend` and `:out_of_time` only once that's over. An ending's `usage.planned`, `usage.length` and `usage.rested` are the turn's own.
 - Only a rest has no `until`. In a changeover it's the changeover's end. In a turn it's never in the past, nor more than a planned cycle after the start of the turn's clock (or of the turn, for `:start`).
 
 **Plans** ([planning.stet](planning.stet))
@@ -88,14 +138,15 @@ These hold for any phases, reports and times. They're about the advice, so they 
 - A load changes only when a turn ends. That it measures the real traffic is only tested.
 
 **Calls** ([turns.stet](turns.stet), [layout.stet](layout.stet))
-- `Controller.new` accepts just the layouts that have a phase, whose phases each have a queue, a minimum above zero, no negative time and a `changeover_to` that only names other phases, and whose minimums and changeovers fit in `longest_cycle`.
-- A call is refused just when its time is earlier than that of an accepted call (or than zero), it names a queue that no phase has, or it reports a departure from an empty queue. The error says which of those it was, and the call changes nothing.
-- A report changes its own queue's count by one, and no other. It never changes whose turn it is, or the plan.
-- `Controller.new` and `advance` never panic.
+- `Controller.new` accepts just the layouts that have a phase, whose phases each have a queue, a minimum above zero, a stall time above zero or none, no negative time and a `changeover_to` that only names other phases, and whose minimums and changeovers fit in `longest_cycle`.
+- A call is refused just when its time is earlier than that of an accepted call (or than zero), it names a queue that no phase has, it reports a departure from an empty queue, or its count or percent is out of range. The error is for the first of those that applies, and the call changes nothing.
+- Only a report changes a count, or whether it's lost, and only for its own queue. An arrival or a departure changes it by one, or changes nothing but the time if it's lost. A recount sets it and ends any loss.
+- A report never changes whose turn it is, a changeover under way or the plan.
+- `Controller.new`, `recount`, `lose` and `advance` never panic.
 
 ## What's only tested
-- When arrivals count as thin, how long an extension is, the exact `until` in a turn, `usage.used`, `usage.needed` and the loads. [tests/model.tests](tests/model.tests) compares all of these with a slow model, on random layouts and reports.
+- How long an extension is, the exact `until` in a turn, that `stalled` has each queue once and in order, `usage.used`, `usage.needed` and the loads, including a lost queue's. [tests/model.tests](tests/model.tests) compares all of these with a slow model, on random layouts and reports.
 - `usage.saturation()`, who gets the microseconds that don't divide, that the opening changeover is no longer than it has to be, which `SetupError` a bad layout gets, and the errors' messages, with the queue or phase that they name.
-- How well it works. Simulated hours of work check that the plan follows a rush, that no backlog builds up at 90% load, and that an overloaded phase doesn't swamp a quiet one. [tests/loads.tests](tests/loads.tests) checks how fast a load follows a change in the work, whatever `longest_cycle` is.
+- How well it works. Simulated hours of work check that the plan follows a rush, that no backlog builds up at 90% load, and that an overloaded phase doesn't swamp a quiet one. [tests/loads.tests](tests/loads.tests) checks how fast a load follows a change in the work, whatever `longest_cycle` is. [tests/detectors.tests](tests/detectors.tests) checks real waits in a rush: missing 1% of departures takes the mean from about 12s to over 5 minutes, a stall time brings it back to about 18s, and recounts to about 13s.
 
 One thing is checked at run time: `arrive` or `depart` would panic if a queue's count of arrivals or departures passed 2^56.
