@@ -122,7 +122,7 @@ These hold for any phases, reports and times. They're about the advice, so they 
 - No other phase starts until a marked phase's changeover to it has passed since the marked phase's latest turn ended, or since time zero if it has had none.
 - A turn's clock starts from zero when the turn starts with someone waiting whom it can't serve, or when such a person is reported while there's no other. It runs on for as long as there is one.
 - A started turn gets its minimum, counted from its start. While it has someone to serve in a queue that isn't stalled, it gets all of the time that was planned for it, by its clock.
-- Once a turn has had its minimum and its gap, and all its queues are empty or stalled, it keeps nobody waiting past the next `advance`. Just then does it end as `:thinned_out`, if they're all empty, or else as `:stalled`. Only an arrival in a queue that isn't lost restarts the gap.
+- Once a turn has had its minimum and its gap, and all its queues are empty or stalled, it keeps nobody waiting past the next `advance`. It ends as `:thinned_out` if they're all empty, and otherwise as `:stalled`, and neither is said at any other time. Only an arrival in a queue that isn't lost restarts the gap.
 - An ending lists just the queues that are stalled then. A count stands still from the turn's start, its latest change or the end of its loss, so the same count again doesn't put off a stall.
 - A lost queue's count is 1, and it never stalls. Its turn is never extended, and ends at the first `advance` once its clock has reached the planned time.
 - A phase with someone waiting is never skipped, even if that's in a queue that has stalled or is lost. When a turn ends, the next goes to the nearest phase in the order that has someone, and `skipped` lists just the phases in between, in order. So nobody waits through a whole round without their phase having a turn.
