@@ -13,11 +13,14 @@ None.
 7. More load never means a shorter cycle, and a busier phase never gets less of the time above the minimums.
 8. A plan is made from the phases' loads, and doesn't change during a turn.
 9. Time never goes back: a call that's earlier than an accepted one is refused.
-10. A turn that has someone to serve gets all of its planned time by its clock, unless it ends as stalled, and once its clock has run for a whole planned cycle it ends at the next `advance`.
+10. A turn that has someone to serve gets all of its planned time by its clock, unless it ends as stalled or hurried, and once its clock has run for a whole planned cycle it ends at the next `advance`.
 11. No phase ever starts while a phase that's marked `must_clear` is still clearing for it.
 12. Only a report changes a count.
 13. Once a turn has had its minimum and its gap, and all its queues are empty or stalled, it keeps nobody waiting past the next `advance`.
 14. With no stall time, recount or lost queue, no answer depends on the rules for those.
+15. A turn ends as hurried only while a queue that it can't serve is urgent.
+16. An urgent queue always has someone waiting, and a turn that can't serve it is never extended.
+17. With no queue marked as urgent, no answer depends on the rules for that.
 
 ## Other rules
 - A new controller serves nobody for the longest changeover that leads to the first phase, since it can't know who was being served before. Then the first phase starts, even if it's empty.
@@ -29,12 +32,12 @@ None.
 - The next phase is chosen when a turn ends, and a changeover is never redirected. So someone who arrives after the changeover past their phase has begun waits a round.
 - A real cycle needn't last as long as its plan, so two controllers won't stay in step with each other.
 - `longest_cycle` limits the plan and each turn's clock, and not a real wait. An extension can spend time from the cycle before, and a skip or a clearing takes its `changeover_to` however long that is.
-- A call with several faults is refused for its time first, then for its queue, and then for its number.
+- A call with several faults is refused for its time first, then for its queue, and then for its number or for the queue's being empty. So hurrying an empty queue is refused even in its own turn.
 - A departure is accepted outside its queue's turn.
 - A turn's clock runs while someone is waiting whom it can't serve. It starts with the turn if there's such a person then, and otherwise at the time of the arrival, recount or loss that brings one, however late `advance` is called. If they all leave or are recounted away, the turn rests again, and the clock starts from zero at the next such report.
 - The planned time, any extension and the limit of one planned cycle go by that clock. The minimum counts from the turn's start, and the gap from the latest arrival.
 - `usage.rested` is the time from a turn's start to its clock's latest start. `length`, `used`, `needed` and the loads cover the whole turn, and `saturation()` is `needed` over `planned` plus `rested`.
-- A turn that has run out of time ends as `:thinned_out` or `:stalled` if one of those applies too.
+- A turn that has run out of time ends as `:thinned_out` or `:stalled` if one of those applies too. A turn ends as `:hurried` only if none of those three applies, so one that's cut off with some of its extension left is hurried.
 - Those who are left behind are timed at the pace of that turn's departures. If nobody departed, each counts for as long as the queue's used time in that turn.
 - Those who are left behind count toward the load in every turn that leaves them, unless their queue is stalled then.
 - An extension is at most what the other phases left unused in their latest turns, less what they ran over. For each, that's `planned` plus `rested` less `length`, and a skipped turn is wholly unused.
@@ -50,3 +53,8 @@ None.
 - A turn can't be extended while one of its queues is lost. So a loss during an extension ends the turn at the next `advance`, and a recount lets it be extended again.
 - A queue that's lost when its turn ends has needed its latest assumed share of all the time since that phase's previous turn ended or was skipped, or since zero, rounded down to a microsecond. What it used before the loss adds nothing to that, so `needed` can be less than `used`.
 - A lost queue that's in several phases counts in full toward the load of each.
+- A turn that can't serve an urgent queue ends at the first `advance` once it has had its minimum, and until then `until` is the end of that minimum. Urgency has no bearing on which phase is next or on any changeover.
+- A queue stops being urgent just when a turn that serves it starts, in whichever of its phases, or its count falls to 0. So it stays urgent through a loss, a lost queue's departures and a recount above 0.
+- A queue isn't being served during a changeover, so it can be made urgent in the one that leads to its turn, or in the one that follows it.
+- Urgent queues are reached in the order of the phases, whichever was marked first. The turn that serves one is hurried like any other if another is still urgent.
+- Marking a queue as urgent changes no count, gap, stall, clock or plan. A hurried turn is measured like any other, and the planned time that it leaves is unused.
