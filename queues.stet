@@ -30,6 +30,7 @@ type Queue {
   waiting: Size = 0,
   last_arrival: Duration? = none,
   is_served: Bool = false,
+  is_urgent: Bool = false,
   meter: Meter = Meter {},
   // It only has one while its count is lost.
   assumed_load: Percent? = none,
@@ -108,6 +109,9 @@ pub fn Queues.has_waiting(self, name: Str) -> Bool { @waiting(name) is some(coun
 
 // Returns none if there's no such queue.
 pub fn Queues.is_lost(self, name: Str) -> Bool? { @by_name.get(name)?.is_lost() }
+
+// Returns none if there's no such queue.
+pub fn Queues.is_urgent(self, name: Str) -> Bool? { @by_name.get(name)?.is_urgent }
 
 pub fn Queues.is_any_lost_in_turn(self) -> Bool {
   claim result == any name: Text { @is_served(name) and @is_lost(name) == true }
@@ -208,6 +212,7 @@ pub fn Queues.depart(edit self, name: Str, now: Duration) fails ReportError {
   if queue.is_lost() { return }
   if queue.waiting == 0 { fail :nobody_waiting(name) }
   queue.run_meter(@stall_time, now)
+  if queue.waiting == 1 { queue.is_urgent = false }
   queue.waiting -= 1
   queue.meter.departed += 1
   if queue.waiting == 0 and not queue.is_served { @held_up -= 1 }
@@ -222,6 +227,7 @@ pub fn Queues.recount(edit self, name: Str, count: Int, now: Duration) fails Rep
   queue.run_meter(@stall_time, now)
   if queue.is_held_up() { @held_up -= 1 }
   if queue.is_served and queue.is_lost() { @lost_in_turn -= 1 }
+  if count == 0 { queue.is_urgent = false }
   queue.assumed_load = none
   queue.waiting = count
   if queue.is_held_up() { @held_up += 1 }
@@ -235,6 +241,13 @@ pub fn Queues.lose(edit self, name: Str, percent: Int, now: Duration) fails Repo
   if queue.is_served and not queue.is_lost() { @lost_in_turn += 1 }
   queue.waiting = 1
   queue.assumed_load = load
+}
+
+pub fn Queues.hurry(edit self, name: Str) fails ReportError {
+  edit queue = @by_name.get(name) else fail :unknown_queue(name)
+  if queue.waiting == 0 { fail :nobody_waiting(name) }
+  if queue.is_served { return }
+  queue.is_urgent = true
 }
 
 // Starts serving these queues, and measuring them.
@@ -255,6 +268,7 @@ pub fn Queues.start_turn(edit self, names: [Text], now: Duration, stall_time: Du
     edit queue = @by_name.get(name) else panic("every phase's queues are known")
     if queue.is_held_up() { @held_up -= 1 }
     if queue.is_lost() and not queue.is_served { @lost_in_turn += 1 }
+    queue.is_urgent = false
     queue.is_served = true
     queue.meter = Meter { still_since: now }
   }

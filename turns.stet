@@ -153,6 +153,10 @@ pub fn Controller.waiting(self, queue: Str) -> Size? { @queues.waiting(queue) }
 // queue.
 pub fn Controller.is_lost(self, queue: Str) -> Bool? { @queues.is_lost(queue) }
 
+// Whether a queue has been hurried and is still waiting for its turn, or none if no phase has that
+// queue.
+pub fn Controller.is_urgent(self, queue: Str) -> Bool? { @queues.is_urgent(queue) }
+
 // The share of all time, from 0 to 1, that a phase's work has lately needed, or none if there's no
 // such phase. A total near 1 or above means that the server can't keep up, or has a backlog.
 // Work that comes in batches can show that much on a server that does keep up.
@@ -274,6 +278,14 @@ pub fn Controller.lose(edit self, queue: Str, percent: Int, now: Duration) fails
   was_wanted = @is_wanted_elsewhere()
   @queues.lose(queue, percent, now)
   if not was_wanted and @is_wanted_elsewhere() { @clock_began = now }
+  @latest_time = now
+}
+
+// Marks a queue that has someone waiting as urgent, unless it's being served. It stays so until a
+// turn that serves it starts, or its count falls to 0. This isn't an arrival.
+pub fn Controller.hurry(edit self, queue: Str, now: Duration) fails ReportError {
+  if now < @latest_time { fail :time_went_back }
+  @queues.hurry(queue)
   @latest_time = now
 }
 

@@ -92,7 +92,7 @@ test "a refused call changes nothing, not even the time" {
   expect bridge.advance(4s).action == :rest(0)
 }
 
-type Call = arrive | depart | recount | lose | advance
+type Call = arrive | depart | recount | lose | hurry | advance
 
 fn Controller.make(edit self, call: Call, now: Duration) {
   match call {
@@ -100,6 +100,7 @@ fn Controller.make(edit self, call: Call, now: Duration) {
     :depart => @depart("east", now)
     :recount => @recount("east", 2, now)
     :lose => @lose("east", 20, now)
+    :hurry => @hurry("east", now)
     :advance => _ = @advance(now)
   }
 }
