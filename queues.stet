@@ -81,6 +81,8 @@ pub type Queues {
   held_up: Size = 0,
   // How many of those that are being served are lost, so that advice needn't look at each.
   lost_in_turn: Size = 0,
+  // How many are urgent, for the same reason. None of those is being served.
+  urgent: Size = 0,
   // That of the latest turn to start.
   pub readonly stall_time: Duration? = none,
 }
@@ -118,6 +120,8 @@ pub fn Queues.is_any_lost_in_turn(self) -> Bool {
 
   @lost_in_turn > 0
 }
+
+pub fn Queues.is_any_urgent(self) -> Bool { @urgent > 0 }
 
 // Whether someone is waiting in a queue that isn't being served.
 pub fn Queues.is_any_held_up(self) -> Bool {
@@ -212,7 +216,11 @@ pub fn Queues.depart(edit self, name: Str, now: Duration) fails ReportError {
   if queue.is_lost() { return }
   if queue.waiting == 0 { fail :nobody_waiting(name) }
   queue.run_meter(@stall_time, now)
-  if queue.waiting == 1 { queue.is_urgent = false }
+  if queue.waiting == 1 and queue.is_urgent {
+    queue.is_urgent = false
+    @urgent -= 1
+  }
+
   queue.waiting -= 1
   queue.meter.departed += 1
   if queue.waiting == 0 and not queue.is_served { @held_up -= 1 }
@@ -227,7 +235,11 @@ pub fn Queues.recount(edit self, name: Str, count: Int, now: Duration) fails Rep
   queue.run_meter(@stall_time, now)
   if queue.is_held_up() { @held_up -= 1 }
   if queue.is_served and queue.is_lost() { @lost_in_turn -= 1 }
-  if count == 0 { queue.is_urgent = false }
+  if count == 0 and queue.is_urgent {
+    queue.is_urgent = false
+    @urgent -= 1
+  }
+
   queue.assumed_load = none
   queue.waiting = count
   if queue.is_held_up() { @held_up += 1 }
@@ -246,8 +258,9 @@ pub fn Queues.lose(edit self, name: Str, percent: Int, now: Duration) fails Repo
 pub fn Queues.hurry(edit self, name: Str) fails ReportError {
   edit queue = @by_name.get(name) else fail :unknown_queue(name)
   if queue.waiting == 0 { fail :nobody_waiting(name) }
-  if queue.is_served { return }
+  if queue.is_served or queue.is_urgent { return }
   queue.is_urgent = true
+  @urgent += 1
 }
 
 // Starts serving these queues, and measuring them.
@@ -268,6 +281,7 @@ pub fn Queues.start_turn(edit self, names: [Text], now: Duration, stall_time: Du
     edit queue = @by_name.get(name) else panic("every phase's queues are known")
     if queue.is_held_up() { @held_up -= 1 }
     if queue.is_lost() and not queue.is_served { @lost_in_turn += 1 }
+    if queue.is_urgent { @urgent -= 1 }
     queue.is_urgent = false
     queue.is_served = true
     queue.meter = Meter { still_since: now }

@@ -139,11 +139,13 @@ spec fn follows_the_rules(
 }
 
 // A turn always gets its minimum, and all of its planned time by its clock if it has someone to
-// serve in a queue that isn't stalled.
+// serve in a queue that isn't stalled and holds up no urgent queue.
 spec fn may_end(controller: Controller, now: Duration, elapsed: Int, clock: Int) -> Bool {
   phase = controller.layout.phases[controller.phase]
   elapsed >= phase.minimum.micros()
-    and (is_spent(controller, now) or clock >= controller.plan.turns[controller.phase].micros())
+    and (is_spent(controller, now)
+      or holds_up_urgent_queue(controller)
+      or clock >= controller.plan.turns[controller.phase].micros())
 }
 
 // Service stops, and the changeover for the switch that's really being made begins now.
@@ -220,6 +222,7 @@ spec fn is_truthful(controller: Controller, now: Duration, action: Action) -> Bo
         :thinned_out => is_spent(controller, now) and is_empty(controller, phase)
         :stalled => is_spent(controller, now) and not is_empty(controller, phase)
         :out_of_time => is_overtime and not is_spent(controller, now)
+        :hurried => holds_up_urgent_queue(controller) and not is_spent(controller, now)
       }
   }
 }
@@ -289,6 +292,13 @@ spec fn keeps_someone_waiting(controller: Controller) -> Bool {
     any queue in phase.queues {
       is_occupied(controller, queue) and not phases[controller.phase].queues.has(queue)
     }
+  }
+}
+
+spec fn holds_up_urgent_queue(controller: Controller) -> Bool {
+  any queue: Text {
+    controller.is_urgent(queue) == true
+      and not controller.layout.phases[controller.phase].queues.has(queue)
   }
 }
 

@@ -34,8 +34,9 @@ pub type Action =
   | rest(Size)    // Keep serving it, since nobody else is waiting.
   | end(Ending)   // Stop serving, and begin the changeover.
 
-// A turn ends as stalled where it would have thinned out if its stalled queues were empty.
-pub type Reason = thinned_out | out_of_time | stalled
+// A turn ends as stalled where it would have thinned out if its stalled queues were empty. It ends
+// as hurried where it would have gone on if no queue were urgent.
+pub type Reason = thinned_out | out_of_time | stalled | hurried
 
 pub data Ending {
   phase: Size,
@@ -282,7 +283,8 @@ pub fn Controller.lose(edit self, queue: Str, percent: Int, now: Duration) fails
 }
 
 // Marks a queue that has someone waiting as urgent, unless it's being served. It stays so until a
-// turn that serves it starts, or its count falls to 0. This isn't an arrival.
+// turn that serves it starts, or its count falls to 0, and until then other turns only get their
+// minimums. This isn't an arrival.
 pub fn Controller.hurry(edit self, queue: Str, now: Duration) fails ReportError {
   if now < @latest_time { fail :time_went_back }
   @queues.hurry(queue)
@@ -344,6 +346,13 @@ fn Controller.advance_turn(edit self) -> Advice {
   }
 
   if @clock() >= longest { return @end_turn(:out_of_time) }
+
+  // This comes after the other reasons, since a turn that would end anyway isn't hurried.
+  if @queues.is_any_urgent() {
+    minimum = @layout.phases[@phase].minimum
+    if @elapsed() >= minimum { return @end_turn(:hurried) }
+    return Advice { action: :keep(@phase), until: @stage_began + minimum }
+  }
 
   (action, limit) = if @clock() < planned {
     (Action.keep(@phase), planned)
