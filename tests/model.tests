@@ -8,7 +8,7 @@ import turns { Advice, Controller, Ending, Phase, Plan, Reason, Usage }
 const roads: List<Text> = ["a", "b", "c", "d", "e"]
 const million = 1_000_000
 
-type Event = arrive | depart | recount(Int) | lose(Int)
+type Event = arrive | depart | recount(Int) | lose(Int) | hurry
 
 // A lost queue has a load in percent.
 type State = counted(Int) | lost(Int)
@@ -39,6 +39,7 @@ type Model {
   // When the turn started, or else when it's due to.
   starts: Duration,
   reports_before_turn: Size = 0,
+  urgent: Set<Text> = Set(),
 }
 
 fn Model.new(phases: List<Phase>) -> Model {
@@ -61,7 +62,7 @@ fn state_in(reports: [Report], queue: Str) -> State {
     state = match (report.event, state) {
       (:recount(count), _) => :counted(count)
       (:lose(percent), _) => :lost(percent)
-      (_, :lost(_)) => state
+      (_, :lost(_)) | (:hurry, _) => state
       (:arrive, :counted(count)) => :counted(count + 1)
       (:depart, :counted(count)) => :counted(count - 1)
     }
@@ -74,7 +75,11 @@ fn state_in(reports: [Report], queue: Str) -> State {
 fn Model.report(edit self, report: Report) {
   if report.event is :arrive | :depart and @is_lost(report.queue) { return }
   @reports.push(report)
+  if report.event is :hurry and not @is_served(report.queue) { @urgent.add(report.queue) }
+  if not @has_waiting(report.queue) { _ = @urgent.swap_remove(report.queue) }
 }
+
+fn Model.is_served(self, queue: Str) -> Bool { @is_serving and @phases[@phase].queues.has(queue) }
 
 fn Model.is_lost(self, queue: Str) -> Bool { state_in(@reports, queue) is :lost(_) }
 
@@ -87,6 +92,7 @@ fn Model.advance(edit self, plan: Plan, now: Duration) -> Advice {
     @is_serving = true
     @starts = now
     @reports_before_turn = @reports.size
+    @urgent = @urgent.difference(Set.of(phase.queues))
     return Advice { action: :start(@phase), until: now + phase.minimum }
   }
 
@@ -101,11 +107,19 @@ fn Model.advance(edit self, plan: Plan, now: Duration) -> Advice {
   }
 
   if now >= latest_end { return @end(plan, now, :out_of_time) }
-  if now >= planned_end {
-    return Advice { action: :extend(@phase), until: min(thin_at, latest_end) }
+  hurried_at = if @urgent.any(queue => not @is_served(queue)) {
+    @starts + phase.minimum
+  } else {
+    forever
   }
 
-  Advice { action: :keep(@phase), until: min(thin_at, planned_end) }
+  if now >= hurried_at { return @end(plan, now, :hurried) }
+  ends_early = min(thin_at, hurried_at)
+  if now >= planned_end {
+    return Advice { action: :extend(@phase), until: min(ends_early, latest_end) }
+  }
+
+  Advice { action: :keep(@phase), until: min(ends_early, planned_end) }
 }
 
 // Whether these reports leave someone waiting whom the turn can't serve.
@@ -289,8 +303,16 @@ test "they agree with it when detectors are faulty, too" (seed: Int, is_tiny: Bo
   compare(seed, is_tiny, has_faults: true)
 }
 
+test "they agree with it when queues are hurried, too" (
+  seed: Int,
+  is_tiny: Bool,
+  has_faults: Bool,
+) {
+  compare(seed, is_tiny, has_faults, has_buses: true)
+}
+
 // With a unit of a microsecond, times often tie and every rounding shows.
-fn compare(seed: Int, is_tiny: Bool, has_faults: Bool) {
+fn compare(seed: Int, is_tiny: Bool, has_faults: Bool, has_buses: Bool = false) {
   unit = if is_tiny { 1us } else { 1s }
   var rng = random.new(seed)
   var phases = random_phases(edit rng, unit)
@@ -316,6 +338,8 @@ fn compare(seed: Int, is_tiny: Bool, has_faults: Bool) {
       queue = queues[rng.below(queues.size)]
       event: Event = if has_faults and rng.below(5) == 0 {
         if rng.below(4) == 0 { :lose(rng.below(101)) } else { :recount(rng.below(3)) }
+      } else if has_buses and model.has_waiting(queue) and rng.below(4) == 0 {
+        :hurry
       } else if model.has_waiting(queue) and rng.below(10) < departures_in_ten {
         :depart
       } else {
@@ -327,17 +351,23 @@ fn compare(seed: Int, is_tiny: Bool, has_faults: Bool) {
         :depart => controller.depart(queue, now)
         :recount(count) => controller.recount(queue, count, now)
         :lose(percent) => controller.lose(queue, percent, now)
+        :hurry => controller.hurry(queue, now)
       }
 
       model.report(Report { queue, time: now, event })
       expect controller.waiting(queue) == count_in(model.reports, queue)
       expect controller.is_lost(queue) == model.is_lost(queue)
+      expect controller.is_urgent(queue) == model.urgent.has(queue)
       continue
     }
 
     expected = model.advance(controller.plan, now)
     expect controller.advance(now) == expected
     for at, past in model.pasts { expect controller.load(at) == F64(past.load) / F64(million) }
+    for queue in queues {
+      expect controller.is_urgent(queue) == model.urgent.has(queue)
+    }
+
     until = expected.until
   }
 }
