@@ -21,6 +21,7 @@ data Sketch {
 
 type Step = arrive(Road) | depart(Road) | run(Seconds) | oversleep(Seconds)
 type FaultyStep = plain(Step) | recount(Road, Count) | lose(Road, Seconds)
+type BusStep = faulty(FaultyStep) | hurry(Road) | bus(Road)
 
 type Watcher {
   phases: List<Phase>,
@@ -29,6 +30,7 @@ type Watcher {
   now: Duration = 0s,
   waiting: List<Text> = [],
   lost: Set<Text> = Set(),
+  urgent: Set<Text> = Set(),
   // When each queue's count last changed, and when it last had an arrival.
   moved_at: Map<Text, Duration> = Map(),
   arrived_at: Map<Text, Duration> = Map(),
@@ -84,6 +86,7 @@ fn Watcher.take_step(edit self, step: Step) {
       _ = @waiting.remove(at)
       @moved_at[road.name] = @now
       _ = @turns_missed.swap_remove(road.name)
+      if not @waiting.has(road.name) { _ = @urgent.swap_remove(road.name) }
       @standing = none
     } else {
       expect @controller.depart(road.name, @now) fails _
@@ -120,11 +123,35 @@ fn Watcher.take_faulty_step(edit self, step: FaultyStep) {
   @watch_clock()
 }
 
+fn Watcher.take_bus_step(edit self, step: BusStep) {
+  match step {
+    :faulty(faulty) => @take_faulty_step(faulty)
+    :hurry(road) => @hurry(road.name)
+    :bus(road) => {
+      @take_step(:arrive(road))
+      @hurry(road.name)
+    }
+  }
+}
+
+fn Watcher.hurry(edit self, queue: Text) {
+  if not @waiting.has(queue) {
+    expect @controller.hurry(queue, @now) fails _
+    return
+  }
+
+  @controller.hurry(queue, @now)
+  if @urgent.has(queue) or (@served is some(phase) and @phases[phase].queues.has(queue)) { return }
+  @urgent.add(queue)
+  @standing = none
+}
+
 fn Watcher.set_count(edit self, queue: Text, count: Count) {
   if @count(queue) == count and not @lost.has(queue) { return }
   @waiting.retain(other => other != queue)
   @waiting.grow_by(count, queue)
   if count == 0 { _ = @turns_missed.swap_remove(queue) }
+  if count == 0 { _ = @urgent.swap_remove(queue) }
   @moved_at[queue] = @now
   @standing = none
 }
@@ -166,6 +193,10 @@ fn Watcher.watch(edit self) {
     :keep(phase) | :extend(phase) => {
       expect @served == phase and @clock() < @controller.plan.cycle
       expect not @is_spent(@phases[phase])
+      if not @urgent.is_empty() {
+        expect advice.action is :keep(_) and @now - @changed_at < @phases[phase].minimum
+      }
+
       if @has_lost(@phases[phase]) { expect @clock() < @controller.plan.turns[phase] }
     }
     :rest(phase) => {
@@ -176,7 +207,10 @@ fn Watcher.watch(edit self) {
 
   expect @controller.serving() == @served
   for road in Road.all {
-    if @is_known(road) { expect @controller.waiting(road.name) == @count(road.name) }
+    if @is_known(road) {
+      expect @controller.waiting(road.name) == @count(road.name)
+      expect @controller.is_urgent(road.name) == @urgent.has(road.name)
+    }
   }
 
   @watch_clock()
@@ -213,6 +247,7 @@ fn Watcher.watch_start(edit self, phase: Size) {
     @turns_missed[queue] = missed
   }
 
+  @urgent = @urgent.difference(Set.of(@phases[phase].queues))
   @served = phase
   @changed_at = @now
 }
@@ -223,7 +258,9 @@ fn Watcher.watch_end(edit self, ending: Ending) {
   phase = @phases[ending.phase]
   expect length >= phase.minimum
   expect ending.usage.length == length and ending.usage.rested == length - @clock()
-  if phase.queues.any(queue => @waiting.has(queue)) and not @is_spent(phase) {
+  if ending.reason is :hurried {
+    expect @urgent.any(queue => not phase.queues.has(queue)) and not @is_spent(phase)
+  } else if phase.queues.any(queue => @waiting.has(queue)) and not @is_spent(phase) {
     expect @clock() >= ending.usage.planned
   }
 
@@ -278,6 +315,19 @@ test "they hold with stalls, recounts and lost queues too" (
   var watcher = Watcher.new(sketches[dropped..], slack * 10s)
   for step in steps {
     watcher.take_faulty_step(step)
+    watcher.watch()
+  }
+}
+
+test "they hold with urgent queues too" (
+  sketches: [Sketch; 4],
+  dropped: Dropped,
+  slack: Seconds,
+  steps: List<BusStep>,
+) {
+  var watcher = Watcher.new(sketches[dropped..], slack * 10s)
+  for step in steps {
+    watcher.take_bus_step(step)
     watcher.watch()
   }
 }
