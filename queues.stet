@@ -36,6 +36,7 @@ type Queue {
   assumed_load: Percent? = none,
 }
   claim if @assumed_load is not none { @waiting == 1 }
+  claim if @is_urgent { @waiting > 0 and not @is_served }
 
 // What a queue has done since its latest turn started.
 type Meter {
@@ -88,6 +89,7 @@ pub type Queues {
 }
   claim @held_up == @by_name.values().count(queue => queue.is_held_up())
   claim @lost_in_turn == @by_name.values().count(queue => queue.is_served and queue.is_lost())
+  claim @urgent == @by_name.values().count(queue => queue.is_urgent)
   claim if @stall_time is some(time) { time > 0s }
 
 pub fn Queues.new(names: [Text]) -> Queues {
@@ -121,7 +123,11 @@ pub fn Queues.is_any_lost_in_turn(self) -> Bool {
   @lost_in_turn > 0
 }
 
-pub fn Queues.is_any_urgent(self) -> Bool { @urgent > 0 }
+pub fn Queues.is_any_urgent(self) -> Bool {
+  claim result == any name: Text { @is_urgent(name) == true }
+
+  @urgent > 0
+}
 
 // Whether someone is waiting in a queue that isn't being served.
 pub fn Queues.is_any_held_up(self) -> Bool {
@@ -189,6 +195,8 @@ pub fn Queues.arrive(edit self, name: Str, now: Duration) fails ReportError {
     @differs_by(old self, name, 1) and @still_since(name) == now and @arrived_at(name) == now
   }
 
+  claim @keeps_marks(old self)
+
   edit queue = @by_name.get(name) else fail :unknown_queue(name)
   if queue.is_lost() { return }
   queue.run_meter(@stall_time, now)
@@ -211,6 +219,8 @@ pub fn Queues.depart(edit self, name: Str, now: Duration) fails ReportError {
       and @still_since(name) == now
       and @arrived_at(name) == (old self).arrived_at(name)
   }
+
+  claim @keeps_marks(old self)
 
   edit queue = @by_name.get(name) else fail :unknown_queue(name)
   if queue.is_lost() { return }
@@ -266,17 +276,24 @@ pub fn Queues.hurry(edit self, name: Str) fails ReportError {
 // Starts serving these queues, and measuring them.
 pub fn Queues.start_turn(edit self, names: [Text], now: Duration, stall_time: Duration? = none) {
   require if stall_time is some(time) { time > 0s }
+  proved require every name in names { @waiting(name) is not none }
 
+  claim never panics
   claim every name: Text { @has_same_reports(old self, name) }
   claim every name: Text {
     @is_served(name) == ((old self).is_served(name) or names.has(name))
   }
 
   claim every name in names { @still_since(name) == now }
+  claim @keeps_marks(old self)
 
   @stall_time = stall_time
   for name in names {
     invariant every other: Text { @has_same_reports(old self, other) }
+    invariant @keeps_marks(old self)
+    invariant @held_up == @by_name.values().count(queue => queue.is_held_up())
+    invariant @lost_in_turn == @by_name.values().count(queue => queue.is_served and queue.is_lost())
+    invariant @urgent == @by_name.values().count(queue => queue.is_urgent)
 
     edit queue = @by_name.get(name) else panic("every phase's queues are known")
     if queue.is_held_up() { @held_up -= 1 }
@@ -297,8 +314,15 @@ pub fn Queues.end_turn(edit self, names: [Text]) {
     @is_served(name) == ((old self).is_served(name) and not names.has(name))
   }
 
-  for name in names {
+  claim @keeps_marks(old self)
+
+  for at, name in names {
     invariant every other: Text { @has_same_reports(old self, other) }
+    invariant every other: Text {
+      @is_served(other) == ((old self).is_served(other) and not names[..at].has(other))
+    }
+
+    invariant @keeps_marks(old self)
 
     edit queue = @by_name.get(name) else panic("every phase's queues are known")
     if queue.is_served and queue.waiting > 0 { @held_up += 1 }
@@ -362,6 +386,14 @@ pub spec fn Queues.has_same_reports(self, before: Queues, name: Str) -> Bool {
   @waiting(name) == before.waiting(name)
     and @is_lost(name) == before.is_lost(name)
     and @arrived_at(name) == before.arrived_at(name)
+}
+
+// Just those queues are urgent that were before, still have someone and aren't being served.
+pub spec fn Queues.keeps_marks(self, before: Queues) -> Bool {
+  every name: Text {
+    (@is_urgent(name) == true)
+      == (before.is_urgent(name) == true and @has_waiting(name) and not @is_served(name))
+  }
 }
 
 // One queue's count has changed by this much, and no other has changed. The same ones are served.

@@ -34,6 +34,25 @@ spec fn leaves_other_queues(before: Controller, after: Controller, queue: Str) -
   }
 }
 
+// This queue is urgent, and nothing else that the reports have said has changed.
+spec fn marks_one_queue(before: Controller, after: Controller, queue: Str) -> Bool {
+  after.is_urgent(queue) == true and every other: Text {
+    after.queues.has_same_reports(before.queues, other)
+      and (other == queue or after.is_urgent(other) == before.is_urgent(other))
+  }
+}
+
+// No queue becomes urgent, and one stops being so just when it empties or a turn starts to serve
+// it.
+spec fn keeps_each_mark(before: Controller, after: Controller) -> Bool {
+  every queue: Text {
+    (after.is_urgent(queue) == true)
+      == (before.is_urgent(queue) == true
+        and is_occupied(after, queue)
+        and not is_served(after, queue))
+  }
+}
+
 // A served queue stands still from the call that starts the turn, changes its count or ends its
 // loss, and no other call puts that off.
 spec fn times_each_standstill(before: Controller, after: Controller) -> Bool {
@@ -46,11 +65,12 @@ spec fn times_each_standstill(before: Controller, after: Controller) -> Bool {
   }
 }
 
-// It's being served, and it isn't lost.
+spec fn is_served(controller: Controller, queue: Str) -> Bool {
+  controller.stage is :turn and controller.layout.phases[controller.phase].queues.has(queue)
+}
+
 spec fn is_watched(controller: Controller, queue: Text) -> Bool {
-  controller.stage is :turn
-    and controller.layout.phases[controller.phase].queues.has(queue)
-    and controller.is_lost(queue) == false
+  is_served(controller, queue) and controller.is_lost(queue) == false
 }
 
 spec fn is_stalled(controller: Controller, queue: Text, now: Duration) -> Bool {
@@ -215,6 +235,7 @@ spec fn is_truthful(controller: Controller, now: Duration, action: Action) -> Bo
       and is_overtime
       and not is_spent(controller, now)
       and not has_lost_queue(controller, phase)
+      and not holds_up_urgent_queue(controller)
     :end(ending) => keeps_someone_waiting(controller)
       and describes_the_turn(controller, now, ending.usage)
       and lists_the_stalled(controller, now, ending.stalled)
@@ -238,13 +259,17 @@ spec fn describes_the_turn(controller: Controller, now: Duration, usage: Usage) 
 }
 
 // A caller who sleeps until `until` is woken as a changeover ends, and before a turn's clock
-// outlasts the cycle. Only a rest, which keeps nobody waiting, lets it sleep for good.
+// outlasts the cycle. If the turn holds up an urgent queue, it's woken as the minimum ends. Only a
+// rest, which keeps nobody waiting, lets it sleep for good.
 spec fn wakes_in_time(after: Controller, advice: Advice) -> Bool {
   until = advice.until else return advice.action is :rest(_)
   match after.stage {
     :changeover(length) => until == after.stage_began + length
     :turn => advice.action is not :rest(_)
       and after.latest_time <= until <= after.clock_began + after.plan.cycle
+      and if holds_up_urgent_queue(after) {
+        until == after.stage_began + after.layout.phases[after.phase].minimum
+      }
   }
 }
 
@@ -256,12 +281,15 @@ spec fn does_no_harm(before: Controller, after: Controller) -> Bool {
 }
 
 // After a request for advice, nobody is left waiting on a turn that's spent, or on a lost queue
-// that has had its planned time. That covers a turn that has only just started.
+// that has had its planned time, and no urgent queue on a turn that has had its minimum. That
+// covers a turn that has only just started.
 spec fn wastes_no_time(controller: Controller) -> Bool {
   if not is_clock_running(controller) { return true }
   now = controller.latest_time
+  phase = controller.layout.phases[controller.phase]
   not is_spent(controller, now)
-    and if has_lost_queue(controller, controller.layout.phases[controller.phase]) {
+    and (if holds_up_urgent_queue(controller) { now - controller.stage_began < phase.minimum })
+    and if has_lost_queue(controller, phase) {
       now - controller.clock_began < controller.plan.turns[controller.phase]
     }
 }

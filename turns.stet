@@ -88,6 +88,9 @@ pub type Controller {
   claim every queue: Text {
     if @is_lost(queue) == true { @waiting(queue) == 1 }
   }
+  claim every queue: Text {
+    if @is_urgent(queue) == true { is_occupied(self, queue) and not is_served(self, queue) }
+  }
   claim every pub method {
     identical(@layout, old @layout) and @latest_time >= old @latest_time
   }
@@ -99,6 +102,7 @@ pub type Controller {
   claim every pub method except [arrive] {
     every queue: Text { @queues.arrived_at(queue) == (old @queues).arrived_at(queue) }
   }
+  claim every pub method except [hurry] { keeps_each_mark(old self, self) }
   claim every pub method { notes_each_ending(old self, self) }
   claim every pub method { does_no_harm(old self, self) }
 
@@ -286,6 +290,25 @@ pub fn Controller.lose(edit self, queue: Str, percent: Int, now: Duration) fails
 // turn that serves it starts, or its count falls to 0, and until then other turns only get their
 // minimums. This isn't an arrival.
 pub fn Controller.hurry(edit self, queue: Str, now: Duration) fails ReportError {
+  claim never panics
+  claim if now < old @latest_time {
+    fails :time_went_back
+  } else if not has_queue(@layout.phases, queue) {
+    fails :unknown_queue(_)
+  } else if (old self).waiting(queue) == 0 {
+    fails :nobody_waiting(_)
+  } else {
+    succeeds
+  }
+
+  claim if fails {
+    identical(self, old self)
+  } else if is_served(old self, queue) or (old self).is_urgent(queue) == true {
+    identical(self, Controller { ..old self, latest_time: now })
+  } else {
+    marks_one_queue(old self, self, queue) and @latest_time == now
+  }
+
   if now < @latest_time { fail :time_went_back }
   @queues.hurry(queue)
   @latest_time = now
@@ -334,6 +357,7 @@ fn Controller.advance_turn(edit self) -> Advice {
   claim every queue: Text { @queues.has_same_reports(old @queues, queue) }
   claim identical(@layout, old @layout) and notes_each_ending(old self, self)
   claim @stage is :changeover(_) or identical(@queues, old @queues)
+  claim keeps_each_mark(old self, self)
 
   if not @is_wanted_elsewhere() { return Advice { action: :rest(@phase), until: none } }
 
@@ -392,6 +416,7 @@ fn Controller.end_turn(edit self, reason: Reason) -> Advice {
   claim wakes_in_time(self, result)
   claim every queue: Text { @queues.has_same_reports(old @queues, queue) }
   claim identical(@layout, old @layout) and notes_each_ending(old self, self)
+  claim keeps_each_mark(old self, self)
 
   is_waiting = @layout.phases.map(phase => @has_waiting(phase))
   choice = choose_next(is_waiting, @phase) else panic("a turn only ends if someone else is waiting")
