@@ -286,3 +286,20 @@ test "many queues can be recounted, lost and listed as stalled at once" {
   ending = machine.end_at(9s)
   expect ending.reason == :stalled and ending.stalled == names
 }
+
+test "many queues can be urgent at once, and the turn is hurried until the last has emptied" {
+  names = List.filled_by(100_000, at => "order {at}")
+  var machine = started([east, Phase { ..west, queues: names + names }], ["east"])
+  for name in names {
+    machine.arrive(name, 5s)
+    machine.hurry(name, 5s)
+  }
+
+  for name in names {
+    expect machine.advance(5s) == Advice { action: :keep(0), until: 9s }
+    machine.depart(name, 5s)
+  }
+
+  machine.arrive(names[0], 5s)
+  expect machine.advance(9s) == Advice { action: :keep(0), until: 12s }
+}
