@@ -47,8 +47,9 @@ The package never reads a clock. `now` is the time since the controller was made
 | `depart(queue, now)` | Reports that someone has been served, or has given up. They count as waiting until then. |
 | `recount(queue, count, now)` | Reports a queue's true count, from 0 to 1,000,000,000. |
 | `lose(queue, percent, now)` | Reports that a queue's count is lost, with a load from 0 to 100% to assume until it's recounted. |
+| `hurry(queue, now)` | Marks a queue that has someone waiting as urgent, as for a bus or a rush job. |
 | `advance(now)` | Returns an `action`, which it takes as done, and the time `until` which that stands. |
-| `serving()`, `waiting(queue)`, `is_lost(queue)` | The phase that's being served, if any, a queue's length, and whether its count is lost. |
+| `serving()`, `waiting(queue)`, `is_lost(queue)`, `is_urgent(queue)` | The phase that's being served, if any, a queue's length, whether its count is lost, and whether it's urgent. |
 | `plan`, `load(phase)` | The planned `cycle`, `turns` and `changeovers`, and the share of all time that a phase needs. |
 
 Call `advance` on a regular tick, or else after each report and at `until`. A late call only makes a turn or a changeover longer, so a machine that can't stop mid-job can just call it between jobs.
@@ -61,6 +62,55 @@ Call `advance` on a regular tick, or else after each report and at `until`. A la
 | `:rest(phase)` | Carry on, since nobody else is waiting. There's no `until`. |
 | `:end(ending)` | Stop, and change over to `ending.next`. It also has the `reason`, the phases that are `skipped`, the queues that are `stalled`, and the turn's `usage`. |
 | `:wait` | Serve nobody until the changeover is over. |
+
+## Hurrying a bus or a rush job
+Call `hurry` to mark a queue as urgent. Any turn that can't serve it then ends as soon as it has had its minimum, with the reason `:hurried`, even if it has someone to serve. The mark goes when a turn that serves the queue starts, or when the queue's count falls to 0.
+
+```stet
+import you/turns { Controller, Phase }
+
+fn main() {
+  east = Phase { queues: ["east"], minimum: 8s, changeover: 15s, gap: 3s, must_clear: true }
+  var bridge = Controller.new([east, Phase { ..east, queues: ["west"] }], longest_cycle: 150s)
+  for _ in 0..10 { bridge.arrive("east", 0s) }
+
+  var is_bus_waiting = false
+  for second in 0..=45 {
+    now = second * 1s
+    if second == 25 {
+      bridge.arrive("west", now)  // A mark isn't an arrival, so report the bus first.
+      is_bus_waiting = true
+    }
+
+    if second == 42 {
+      bridge.depart("west", now)
+      is_bus_waiting = false
+    }
+
+    if is_bus_waiting { bridge.hurry("west", now) }
+
+    match bridge.advance(now).action {
+      :start(phase) => Console.print("{now}: green for phase {phase}")
+      :end(ending) => Console.print("{now}: red for phase {ending.phase} ({ending.reason})")
+      :wait | :keep(_) | :extend(_) | :rest(_) => {}
+    }
+  }
+}
+```
+```text
+15s: green for phase 0
+25s: red for phase 0 (hurried)
+40s: green for phase 1
+```
+
+**The bus may still have to wait for:**
+- The rest of the current turn's minimum.
+- Every changeover on the way, in full, and any `must_clear` phase that's still clearing.
+- The minimum of each phase before its own that has someone waiting, since those are never skipped.
+- The rest of the round, if the changeover under way has already passed its phase.
+- Those ahead of it in its queue. It gets an ordinary turn, which can run out, or be hurried for another urgent queue. No urgent queue ranks above another, so they're reached in the phases' order.
+
+So a bus can miss its turn, and marking a queue that's being served does nothing. That's why the example **calls `hurry` on every tick until the bus has left.** It's also enough to call it again after each `:end`. If some queue is nearly always urgent, the other phases only get their minimums, and their queues can grow.
 
 ## When a detector miscounts or dies
 A missed departure leaves someone in the count for good, so their phase takes all of its time in every cycle. To guard against that, give each phase a `stall_time`. A queue that's being served is stalled while it has someone waiting and its count has stood still for that long in this turn. The turn then ends as if that queue were empty, with the reason `:stalled`.
@@ -109,7 +159,7 @@ fn main() {
 
 ## How it decides
 - **Timing.** A turn's clock runs while someone is waiting whom it can't serve, so a rest doesn't use up the turn. If they all leave, it starts from zero at the next such arrival. The planned time and any extension go by that clock, and `usage.rested` is the time from the turn's start to its clock's latest start.
-- **Ending.** A turn ends once it has had its minimum, its queues are empty or stalled and nobody has arrived for `gap`, or else when its time is up by its clock. It only ends if someone is waiting whom it can't serve.
+- **Ending.** A turn ends once it has had its minimum, its queues are empty or stalled and nobody has arrived for `gap`, or else when its time is up by its clock. Failing those, it ends as hurried once it has had its minimum, if a queue that it can't serve is urgent. It's measured like any other turn, and the time that it leaves is unused. A turn only ends if someone is waiting whom it can't serve.
 - **Measuring.** `usage.used` is how long the turn's busiest queue had someone in it. `usage.needed` adds the time that those left behind would have taken, and `usage.saturation()` is that over `usage.planned` plus `usage.rested`. Time spent lost isn't used, nor is any of a stretch of standing still that reaches the stall time, and those left in a stalled queue need nothing. A queue that's lost when its turn ends has needed its assumed share of the time since the phase's previous turn or skip. A phase's load is its needed time as a share of all time, averaged over about the last three cycles as they really ran. Those left behind count in every turn that leaves them, so **work that comes in batches can show a total load above 1 on a server that keeps up.**
 - **Planning.** Each new cycle is (1.5 × changeovers + minimums) / (1 − total load), after Webster's formula, up to `longest_cycle`. Every phase gets its minimum, and the rest is shared in proportion to load.
 
@@ -121,10 +171,11 @@ These hold for any phases, reports and times. They're about the advice, so they 
 - Every changeover gets the full duration that you gave for the switch from one turn to the very next. It's only made longer by as much as a marked phase needs to clear, and the first `advance` after it starts the turn.
 - No other phase starts until a marked phase's changeover to it has passed since the marked phase's latest turn ended, or since time zero if it has had none.
 - A turn's clock starts from zero when the turn starts with someone waiting whom it can't serve, or when such a person is reported while there's no other. It runs on for as long as there is one.
-- A started turn gets its minimum, counted from its start. While it has someone to serve in a queue that isn't stalled, it gets all of the time that was planned for it, by its clock.
+- A started turn gets its minimum, counted from its start. While it has someone to serve in a queue that isn't stalled, it gets all of the time that was planned for it, by its clock, unless it's hurried.
 - Once a turn has had its minimum and its gap, and all its queues are empty or stalled, it keeps nobody waiting past the next `advance`. It ends as `:thinned_out` if they're all empty, and otherwise as `:stalled`, and neither is said at any other time. Only an arrival in a queue that isn't lost restarts the gap.
 - An ending lists just the queues that are stalled then. A count stands still from the turn's start, its latest change or the end of its loss, so the same count again doesn't put off a stall.
 - A lost queue's count is 1, and it never stalls. Its turn is never extended, and ends at the first `advance` once its clock has reached the planned time.
+- A turn ends as `:hurried` only while a queue that it can't serve is urgent, and never if it has thinned out or stalled. While there's such a queue, the turn is never extended, its `until` is the end of its minimum, and it ends at the first `advance` from then on.
 - A phase with someone waiting is never skipped, even if that's in a queue that has stalled or is lost. When a turn ends, the next goes to the nearest phase in the order that has someone, and `skipped` lists just the phases in between, in order. So nobody waits through a whole round without their phase having a turn.
 - A turn rests just when nobody is waiting whom it can't serve. Otherwise, once its clock has run for a whole planned cycle, it ends at the next `advance`.
 - `:keep` is only said while the turn's clock is within the planned time, and `:extend` and `:out_of_time` only once that's over. An ending's `usage.planned`, `usage.length` and `usage.rested` are the turn's own.
@@ -139,14 +190,17 @@ These hold for any phases, reports and times. They're about the advice, so they 
 
 **Calls** ([turns.stet](turns.stet), [layout.stet](layout.stet))
 - `Controller.new` accepts just the layouts that have a phase, whose phases each have a queue, a minimum above zero, a stall time above zero or none, no negative time and a `changeover_to` that only names other phases, and whose minimums and changeovers fit in `longest_cycle`.
-- A call is refused just when its time is earlier than that of an accepted call (or than zero), it names a queue that no phase has, it reports a departure from an empty queue, or its count or percent is out of range. The error is for the first of those that applies, and the call changes nothing.
+- A call is refused just when its time is earlier than that of an accepted call (or than zero), it names a queue that no phase has, it reports a departure from an empty queue or hurries one, or its count or percent is out of range. The error is for the first of those that applies, and the call changes nothing.
 - Only a report changes a count, or whether it's lost, and only for its own queue. An arrival or a departure changes it by one, or changes nothing but the time if it's lost. A recount sets it and ends any loss.
+- Only `hurry` makes a queue urgent, and only its own. It changes no count, gap, stall or clock, and nothing but the time if the queue is being served or is already urgent.
+- An urgent queue always has someone waiting. It stops being urgent just when a turn that serves it starts, or its count falls to 0.
 - A report never changes whose turn it is, a changeover under way or the plan.
-- `Controller.new`, `recount`, `lose` and `advance` never panic.
+- `Controller.new`, `recount`, `lose`, `hurry` and `advance` never panic.
 
 ## What's only tested
-- How long an extension is, the exact `until` in a turn, that `stalled` has each queue once and in order, `usage.used`, `usage.needed` and the loads, including a lost queue's. [tests/model.tests](tests/model.tests) compares all of these with a slow model, on random layouts and reports.
+- How long an extension is, that a turn that's out of time keeps that reason while a queue is urgent, the exact `until` in a turn while none is, the time that a hurried turn leaves unused, that `stalled` has each queue once and in order, `usage.used`, `usage.needed` and the loads, including a lost queue's. [tests/model.tests](tests/model.tests) compares all of these with a slow model, on random layouts and reports.
+- That with no urgent queue, every answer is as it would be without `hurry`. The demo, and the cases and model runs that never call it, check exact answers.
 - `usage.saturation()`, who gets the microseconds that don't divide, that the opening changeover is no longer than it has to be, which `SetupError` a bad layout gets, and the errors' messages, with the queue or phase that they name.
-- How well it works. Simulated hours of work check that the plan follows a rush, that no backlog builds up at 90% load, and that an overloaded phase doesn't swamp a quiet one. [tests/loads.tests](tests/loads.tests) checks how fast a load follows a change in the work, whatever `longest_cycle` is. [tests/detectors.tests](tests/detectors.tests) checks real waits in a rush: missing 1% of departures takes the mean from about 12s to over 5 minutes, a stall time brings it back to about 18s, and recounts to about 13s.
+- How well it works. Simulated hours of work check that the plan follows a rush, that no backlog builds up at 90% load, and that an overloaded phase doesn't swamp a quiet one. [tests/loads.tests](tests/loads.tests) checks how fast a load follows a change in the work, whatever `longest_cycle` is. [tests/detectors.tests](tests/detectors.tests) checks real waits in a rush: missing 1% of departures takes the mean from about 12s to over 5 minutes, a stall time brings it back to about 18s, and recounts to about 13s. In [tests/buses.tests](tests/buses.tests), hurrying takes a bus's longest wait at a red light from 45s or more to 17s, and adds under a second to the cars' mean wait.
 
 One thing is checked at run time: `arrive` or `depart` would panic if a queue's count of arrivals or departures passed 2^56.

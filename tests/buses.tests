@@ -61,5 +61,5 @@ test "a hurried bus waits at red for at most a minimum and two changeovers, at l
   hurried = run_rush(hurries_buses: true, seed)
   expect hurried.longest_red <= changeover + minimum + changeover
   expect plain.longest_red > hurried.longest_red * 2
-  expect hurried.bus_mean < plain.bus_mean and hurried.car_mean < plain.car_mean + 2s
+  expect hurried.bus_mean < plain.bus_mean and hurried.car_mean < plain.car_mean + 1s
 }
