@@ -53,8 +53,5 @@ None.
 - A turn can't be extended while one of its queues is lost. So a loss during an extension ends the turn at the next `advance`, and a recount lets it be extended again.
 - A queue that's lost when its turn ends has needed its latest assumed share of all the time since that phase's previous turn ended or was skipped, or since zero, rounded down to a microsecond. What it used before the loss adds nothing to that, so `needed` can be less than `used`.
 - A lost queue that's in several phases counts in full toward the load of each.
-- A turn that can't serve an urgent queue ends at the first `advance` once it has had its minimum, and until then `until` is the end of that minimum. Urgency has no bearing on which phase is next or on any changeover.
 - A queue stops being urgent just when a turn that serves it starts, in whichever of its phases, or its count falls to 0. So it stays urgent through a loss, a lost queue's departures and a recount above 0.
 - A queue isn't being served during a changeover, so it can be made urgent in the one that leads to its turn, or in the one that follows it.
-- Urgent queues are reached in the order of the phases, whichever was marked first. The turn that serves one is hurried like any other if another is still urgent.
-- Marking a queue as urgent changes no count, gap, stall, clock or plan. A hurried turn is measured like any other, and the planned time that it leaves is unused.
