@@ -106,7 +106,7 @@ fn main() {
 **The bus may still have to wait for:**
 - The rest of the current turn's minimum.
 - Every changeover on the way, in full, and any `must_clear` phase that's still clearing.
-- The minimum of each phase before its own that has someone waiting, since those are never skipped.
+- The minimum of each phase before its own that has someone waiting, since those are never skipped. The phase that a changeover already leads to gets its minimum even if it's empty.
 - The rest of the round, if the changeover under way has already passed its phase.
 - Those ahead of it in its queue. It gets an ordinary turn, which can run out, or be hurried for another urgent queue. No urgent queue ranks above another, so they're reached in the phases' order.
 
@@ -155,7 +155,7 @@ fn main() {
 24s: recounting east
 ```
 
-**To run a queue that has no detector,** call `bridge.lose("west", 20, 0s)` as soon as the controller is made, where 20 is the percent of all time that you expect its work to take. Do the same when a detector dies: the package can't tell a dead one from an empty queue, and would skip it forever. A lost queue counts as 1 and never stalls, so its phase gets its planned time in every round, and is never extended. The plan follows the load that you gave, and you can call `lose` again to replace that, as for a rush hour. Its arrivals and departures are accepted and ignored, until a `recount` ends the loss.
+**To run a queue that has no detector,** call `bridge.lose("west", 20, 0s)` as soon as the controller is made, where 20 is the percent of all time that you expect its work to take. Do the same when a detector dies: the package can't tell a dead one from an empty queue, and would skip it forever. A lost queue counts as 1 and never stalls, so its phase gets its planned time in every round unless it's hurried, and is never extended. The plan follows the load that you gave, and you can call `lose` again to replace that, as for a rush hour. Its arrivals and departures are accepted and ignored, until a `recount` ends the loss.
 
 ## How it decides
 - **Timing.** A turn's clock runs while someone is waiting whom it can't serve, so a rest doesn't use up the turn. If they all leave, it starts from zero at the next such arrival. The planned time and any extension go by that clock, and `usage.rested` is the time from the turn's start to its clock's latest start.
@@ -164,36 +164,58 @@ fn main() {
 - **Planning.** Each new cycle is (1.5 × changeovers + minimums) / (1 − total load), after Webster's formula, up to `longest_cycle`. Every phase gets its minimum, and the rest is shared in proportion to load.
 
 ## What's proved
-These hold for any phases, reports and times. They're about the advice, so they depend on your reporting truly and following it.
+These hold for any phases, reports and times. They're about the advice, so they depend on your reporting truly and following it. **None of them limits how long one person waits, even in an urgent queue:** a phase is sure of its turn, but the turn may not reach everyone in its queues.
 
-**Turns** ([rules.stet](rules.stet) has the exact statements)
+[rules.stet](rules.stet), [planning.stet](planning.stet), [turns.stet](turns.stet) and [layout.stet](layout.stet) have the exact statements. Below, someone is *held up* if they're waiting in a queue that the current turn can't serve.
+
+**Switching**
 - Only one phase is served at a time: a turn starts only after the one before it has ended.
-- Every changeover gets the full duration that you gave for the switch from one turn to the very next. It's only made longer by as much as a marked phase needs to clear, and the first `advance` after it starts the turn.
-- No other phase starts until a marked phase's changeover to it has passed since the marked phase's latest turn ended, or since time zero if it has had none.
-- A turn's clock starts from zero when the turn starts with someone waiting whom it can't serve, or when such a person is reported while there's no other. It runs on for as long as there is one.
-- A started turn gets its minimum, counted from its start. While it has someone to serve in a queue that isn't stalled, it gets all of the time that was planned for it, by its clock, unless it's hurried.
-- Once a turn has had its minimum and its gap, and all its queues are empty or stalled, it keeps nobody waiting past the next `advance`. It ends as `:thinned_out` if they're all empty, and otherwise as `:stalled`, and neither is said at any other time. Only an arrival in a queue that isn't lost restarts the gap.
-- An ending lists just the queues that are stalled then. A count stands still from the turn's start, its latest change or the end of its loss, so the same count again doesn't put off a stall.
-- A lost queue's count is 1, and it never stalls. Its turn is never extended, and ends at the first `advance` once its clock has reached the planned time.
-- A turn ends as `:hurried` only while a queue that it can't serve is urgent, and never if it has thinned out or stalled. While there's such a queue, the turn is never extended, its `until` is the end of its minimum, and it ends at the first `advance` from then on.
-- A phase with someone waiting is never skipped, even if that's in a queue that has stalled or is lost. When a turn ends, the next goes to the nearest phase in the order that has someone, and `skipped` lists just the phases in between, in order. So nobody waits through a whole round without their phase having a turn.
-- A turn rests just when nobody is waiting whom it can't serve. Otherwise, once its clock has run for a whole planned cycle, it ends at the next `advance`.
-- `:keep` is only said while the turn's clock is within the planned time, and `:extend` and `:out_of_time` only once that's over. An ending's `usage.planned`, `usage.length` and `usage.rested` are the turn's own.
-- Only a rest has no `until`. In a changeover it's the changeover's end. In a turn it's never in the past, nor more than a planned cycle after the start of the turn's clock (or of the turn, for `:start`).
+- Every changeover gets the full time that you gave for that switch. It's only made longer by as much as a `must_clear` phase needs. The first `advance` after it starts the next turn.
+- After a `must_clear` phase's turn, no other phase starts until the changeover from the one to the other has passed, whatever turns came between. Time zero counts as the end of such a turn.
+- When a turn ends, the next goes to the nearest phase in the order that has someone waiting then, even in a stalled or lost queue. So a phase with someone waiting is never skipped, and has a turn within one round.
 
-**Plans** ([planning.stet](planning.stet))
+**How long a turn lasts**
+- A turn always gets its minimum, counted from its start.
+- A turn rests just when nobody is held up. Its clock runs while anyone is, and starts from zero after each time that nobody was.
+- A turn with someone to serve in a queue that isn't stalled gets all of its planned time by that clock, unless it's hurried.
+- `:keep` is only said within the planned time, and `:extend` and `:out_of_time` only once that's over.
+- Once its clock has run for a whole planned cycle, a turn ends at the next `advance`.
+- If anyone is held up, a turn also ends at the next `advance` once it has had its minimum and its gap, and all its queues are empty or stalled. The reason is `:thinned_out` if they're all empty, and otherwise `:stalled`. Neither is given at any other time.
+- Only an arrival in a queue that isn't lost restarts the gap.
+
+**Stalled and lost queues**
+- The stall time counts from the turn's start, the count's latest change or the end of a loss, whichever is latest. So reporting the same count again doesn't put off a stall.
+- A lost queue's count is 1, and it never stalls. Its turn is never extended, and ends at the first `advance` once its clock has reached the planned time.
+
+**Urgent queues**
+- Only `hurry` makes a queue urgent, and only the queue that it names. It changes no count, gap, stall or clock. If the queue is being served or is already urgent, it changes nothing but the time.
+- An urgent queue always has someone waiting. It stops being urgent just when a turn that serves it starts, or its count falls to 0.
+- A turn that holds up an urgent queue is never extended. Its `until` is the end of its minimum, and it ends at the first `advance` from then on.
+- A turn ends as `:hurried` only while it holds up an urgent queue, and never if it has thinned out or stalled.
+
+**What the advice tells you**
+- An ending's `skipped` lists just the phases that are passed over, in order, and its `stalled` lists just the queues that are stalled then. Its `usage.planned`, `usage.length` and `usage.rested` are right for that turn.
+- Only a rest has no `until`. In a changeover, `until` is the changeover's end. In a turn it's never in the past, nor more than a planned cycle after the turn's clock started (or the turn, for `:start`).
+
+**Plans** (a real turn can be shorter or longer than its plan)
 - Planned turns and changeovers add up exactly to the cycle, which is never over `longest_cycle`.
-- The first plan is for no load. A new one is made each time that the order goes back around the list, from what `load` reports at that moment, and at no other time.
-- The cycle is the one that the formula above gives for those loads. Its 1.5 × changeovers is rounded down to a microsecond, and its result up. Each phase gets its minimum, and at least its proportion of the rest, rounded down.
-- So a higher total load never gives a shorter cycle, and a busier phase never gets less of the time above the minimums. Below `longest_cycle`, each turn's share of the cycle is at least its load.
+- The first plan is for no load. A new one is made just when the order goes back around the list, from what `load` reports at that moment.
+- The cycle follows the formula above for those loads. Its 1.5 × changeovers is rounded down to a microsecond, and its result up. So a higher total load never gives a shorter cycle.
+- Each phase is planned its minimum, and at least its proportion of the rest, rounded down. A busier phase never gets less of that rest.
+- If the cycle is below `longest_cycle`, each phase's planned share of it is at least the load that it was planned from. At `longest_cycle` it can be less, even for a lost queue's assumed load.
 - A load changes only when a turn ends. That it measures the real traffic is only tested.
 
-**Calls** ([turns.stet](turns.stet), [layout.stet](layout.stet))
-- `Controller.new` accepts just the layouts that have a phase, whose phases each have a queue, a minimum above zero, a stall time above zero or none, no negative time and a `changeover_to` that only names other phases, and whose minimums and changeovers fit in `longest_cycle`.
-- A call is refused just when its time is earlier than that of an accepted call (or than zero), it names a queue that no phase has, it reports a departure from an empty queue or hurries one, or its count or percent is out of range. The error is for the first of those that applies, and the call changes nothing.
-- Only a report changes a count, or whether it's lost, and only for its own queue. An arrival or a departure changes it by one, or changes nothing but the time if it's lost. A recount sets it and ends any loss.
-- Only `hurry` makes a queue urgent, and only its own. It changes no count, gap, stall or clock, and nothing but the time if the queue is being served or is already urgent.
-- An urgent queue always has someone waiting. It stops being urgent just when a turn that serves it starts, or its count falls to 0.
+**Calls**
+- `Controller.new` accepts a layout just when all of these hold:
+  - It has a phase, and each phase has a queue.
+  - Each minimum and each stall time that's given is above zero, and no time is negative.
+  - Each `changeover_to` only names other phases.
+  - The minimums and changeovers fit in `longest_cycle`.
+- A report or an `advance` is refused just when one of these applies. It gives the error for the first, and changes nothing.
+  1. Its time is earlier than zero, or than that of an accepted call.
+  2. It names a queue that no phase has.
+  3. It's a `depart` or a `hurry` for an empty queue, or its count or percent is out of range.
+- Only a report changes a queue's count or whether it's lost, and only for the queue that it names. An arrival or a departure changes the count by one, or changes nothing but the time if the queue is lost. A recount sets the count and ends any loss.
 - A report never changes whose turn it is, a changeover under way or the plan.
 - `Controller.new`, `recount`, `lose`, `hurry` and `advance` never panic.
 
