@@ -1,5 +1,42 @@
 # Reviews
 
+## 2027-01-09, second review, at 6ef7f57
+**One bug found.** Five more gaps are for the owner to decide. "The bridge" and its traffic are as in the review below.
+
+### Bug: with a lost queue and a generous `longest_cycle`, a short rush never wears off
+**Input.** Make the bridge with a `longest_cycle` of 24h, and call `lose("west", 20, 0s)`, as README.md advises for a queue with no detector. From 0s, one arrives in east every 2s for 10 minutes, and then one every 20s. So after the rush, east's true load is 0.1 and the total is 0.3.
+
+**The right answer.** Once the rush has cleared, the plan should go back to what a load of 0.3 calls for, which is a cycle of about 87s. SPEC.md has the cycle follow the load, and README.md has a load averaged over about three cycles. tests/traffic.tests asks that "a short rush is soon forgotten, however long a cycle is allowed", with 24h and `forever` among its limits.
+
+**What it did.** East was empty at 870s, and west then had a turn of 14,595s, and soon another of 17,003s. That goes on: west has a turn of over 4 hours about every 5 hours, and `load(0)` swings between 0.10 and 0.92. It was the same on day 60. These are for day 7:
+
+| Run | East's mean wait | East's longest wait | West's longest turn |
+|-|-|-|-|
+| as above | 8,020s | 16,648s | 16,619s |
+| without the rush on day 1 | 34s | 67s | 38s |
+| with a `longest_cycle` of 150s | 34s | 67s | 38s |
+| with a working detector on west, at the same 20% | 20s | 41s | 11s |
+
+- With `forever`, west is told to keep its turn for 6,171 years, and east isn't served again. That's against NOTES.md's rule 6, in all but the letter.
+- With west lost at 50% and one in east every 10s, a limit of 2h is enough. East's mean wait on day 7 is 1,632s, against 74s without the rush. In the seven mixes of load that I tried, every limit of 1h or less recovered.
+- Each single answer follows the rules in README.md and NOTES.md, so comparing with a slow model doesn't show it.
+
+### For the owner to decide, worst first
+1. **A shared queue that's blocked in one phase may never get its other phase.** Take the phases [ahead, turn], [turn] and [side], timed as on the bridge, with a stall time of 5s. One comes to ahead every 4s and one to turn every minute, and turn can only move in its own phase, as with a filter arrow. With nobody on the side road, phase 0 rests for the whole hour and all 60 are left in turn, though it's hurried on every tick. No ending ever lists it as stalled. With one on the side road every 2 minutes, the longest wait in turn is 144s. That follows the rule for rests, but README.md says that "a phase is sure of its turn", and that one with someone waiting "has a turn within one round". Should a stalled queue count as held up if another phase has it?
+2. **A detector that flickers can keep a queue waiting for good.** One arrives in east every 2s, and one in west at 20s. Every 10s, west is recounted as 0 and then as 1 at the same time. Each flicker starts the turn's clock again, so west is still waiting an hour later. Without the flicker it waits 33s. Should the clock survive a short dropout?
+3. **A missed arrival ends a program that's copied from README.md.** In the bus example, add a departure from west at 41s, for a car whose arrival was missed. The next `hurry` is refused with `:nobody_waiting`, and the program exits with west still green. No example catches that, and the section on miscounts doesn't mention missed arrivals. Missing 1% of them in a day of light traffic had 78 departures refused. An arrival that's stamped 1 ms before the latest `advance` is refused too, and if that's ignored, its phase is skipped until another comes. Should the examples show what to do with a refusal?
+4. **A blocked queue never stalls while people keep joining it.** Give the bridge a stall time of 5s, and let nobody leave east. One arrives in west every 4s. If one joins east every 4s, east is planned 60s of each 150s, and west has 215 waiting after an hour. If one joins every 6s, east stalls and west has 2. Should an arrival put off a stall?
+5. **`advance` can take time in proportion to the served phase's queues, while someone is held up.** With a stall time, one arrival in each of 100,000 queues and an `advance` after each takes 209s, against 6 ms without one. Emptying them in order takes 43s even without one. I don't count it as a bug, since a call is about 2 ms at that size, and 1,000 queues take 12 ms in all. But the test "many busy queues don't make each call slow" has that size, and only covers a rest.
+
+### What was tried
+All of it was run from separate programs that add the package with `stet add`.
+- A second model, in Python, of the rules in README.md, NOTES.md and the tickets. On 5,000 random layouts of 600 steps each, it agreed with all 1.3 million pieces of advice, and with every usage, load and plan.
+- Week-long runs with a lost queue, with and without a rush, at limits from 150s to 24h.
+- A machine with six tools and jobs of random length, which only calls `advance` between jobs. Over 30 days at loads of 0.5 and 0.8, no backlog built up, and the mean total of `load` was within 0.05 of the truth.
+- A caller that only recounts every second, and never reports an arrival or a departure. Its mean waits were within 1s of one that does.
+- A caller on `Clock.monotonic()`, and a copy of a controller, which stays apart from the original.
+- `stet release` passes on a fresh clone, and the demo runs.
+
 ## 2027-01-09, at 10f3eaf
 **No bug found in the code.** Four documented gaps can hurt a user, and are for the owner to decide.
 
