@@ -13,7 +13,7 @@ None.
 7. More load never means a shorter cycle, and a busier phase never gets less of the time above the minimums.
 8. A plan is made from the phases' loads, and doesn't change during a turn.
 9. Time never goes back: a call that's earlier than an accepted one is refused.
-10. A turn that has someone to serve gets all of its planned time by its clock, unless it ends as stalled or hurried, and once its clock has run for a whole planned cycle it ends at the next `advance`.
+10. A turn that has someone to serve in a counted queue gets all of its planned time by its clock, unless it ends as stalled or hurried, and once its clock has run for a whole planned cycle it ends at the next `advance`.
 11. No phase ever starts while a phase that's marked `must_clear` is still clearing for it.
 12. Only a report changes a count.
 13. Once a turn has had its minimum and its gap, and all its queues are empty or stalled, it keeps nobody waiting past the next `advance`.
@@ -21,6 +21,8 @@ None.
 15. A turn ends as hurried only while a queue that it can't serve is urgent.
 16. An urgent queue always has someone waiting, and a turn that can't serve it is never extended.
 17. With no queue marked as urgent, no answer depends on the rules for that.
+18. Once a rush has cleared, a lost queue's turns go back to what the load calls for, however long a cycle is allowed.
+19. Unless it's hurried, a lost queue's turn only ends before its planned time once that queue has caught up with its assumed share.
 
 ## Other rules
 - A new controller serves nobody for the longest changeover that leads to the first phase, since it can't know who was being served before. Then the first phase starts, even if it's empty.
@@ -52,6 +54,8 @@ None.
 - A recount's limit of 1,000,000,000 doesn't apply to arrivals, which can take a count past it.
 - A turn can't be extended while one of its queues is lost. So a loss during an extension ends the turn at the next `advance`, and a recount lets it be extended again.
 - A queue that's lost when its turn ends has needed its latest assumed share of all the time since that phase's previous turn ended or was skipped, or since zero, rounded down to a microsecond. What it used before the loss adds nothing to that, so `needed` can be less than `used`.
-- A lost queue that's in several phases counts in full toward the load of each.
+- A lost queue that's in several phases counts in full toward the load of each, and its turns in all of them help it to catch up. So does a rest.
+- Catching up goes by the latest assumed load, for all of the time that it covers. Losing a queue again doesn't restart that time, and a recount forgets it. A queue that's lost at 100% never catches up.
+- The changeover that counts for cutting a lost queue's turn short is its phase's planned one. A counted queue's gap doesn't put that off.
 - A queue stops being urgent just when a turn that serves it starts, in whichever of its phases, or its count falls to 0. So it stays urgent through a loss, a lost queue's departures and a recount above 0.
 - A queue isn't being served during a changeover, so it can be made urgent in the one that leads to its turn, or in the one that follows it.

@@ -155,11 +155,16 @@ fn main() {
 24s: recounting east
 ```
 
-**To run a queue that has no detector,** call `bridge.lose("west", 20, 0s)` as soon as the controller is made, where 20 is the percent of all time that you expect its work to take. Do the same when a detector dies: the package can't tell a dead one from an empty queue, and would skip it forever. A lost queue counts as 1 and never stalls, so its phase gets its planned time in every round unless it's hurried, and is never extended. The plan follows the load that you gave, and you can call `lose` again to replace that, as for a rush hour. Its arrivals and departures are accepted and ignored, until a `recount` ends the loss.
+**To run a queue that has no detector,** call `bridge.lose("west", 20, 0s)` as soon as the controller is made, where 20 is the percent of all time that you expect its work to take. Do the same when a detector dies: the package can't tell a dead one from an empty queue, and would skip it forever. A lost queue counts as 1 and never stalls, so its phase has a turn in every round, which is never extended. The plan follows the load that you gave, and you can call `lose` again to replace that, as for a rush hour. Its arrivals and departures are accepted and ignored, until a `recount` ends the loss.
+
+Nothing shows when a lost queue empties, and its plan may have been made for a rush that's over. So **a lost queue's turn is cut short once it has caught up, and its clock has then run for its minimum plus half its changeover.**
+- It has *caught up* when it has been served for its assumed share of the time since it was lost, or since a turn last ended with it caught up. So this never costs it its share in the long run, though an overload or hurrying can.
+- With several lost queues in the phase, that goes by the last to catch up. A counted queue there keeps the planned time while it has someone and isn't stalled.
+- The reason is `:out_of_time`, and the time that's left is unused.
 
 ## How it decides
 - **Timing.** A turn's clock runs while someone is waiting whom it can't serve, so a rest doesn't use up the turn. If they all leave, it starts from zero at the next such arrival. The planned time and any extension go by that clock, and `usage.rested` is the time from the turn's start to its clock's latest start.
-- **Ending.** A turn ends once it has had its minimum, its queues are empty or stalled and nobody has arrived for `gap`, or else when its time is up by its clock. Failing those, it ends as hurried once it has had its minimum, if a queue that it can't serve is urgent. It's measured like any other turn, and the time that it leaves is unused. A turn only ends if someone is waiting whom it can't serve.
+- **Ending.** A turn ends once it has had its minimum, its queues are empty or stalled and nobody has arrived for `gap`, or else when its time is up by its clock, which for a lost queue can be before the plan says. Failing those, it ends as hurried once it has had its minimum, if a queue that it can't serve is urgent. It's measured like any other turn, and the time that it leaves is unused. A turn only ends if someone is waiting whom it can't serve.
 - **Measuring.** `usage.used` is how long the turn's busiest queue had someone in it. `usage.needed` adds the time that those left behind would have taken, and `usage.saturation()` is that over `usage.planned` plus `usage.rested`. Time spent lost isn't used, nor is any of a stretch of standing still that reaches the stall time, and those left in a stalled queue need nothing. A queue that's lost when its turn ends has needed its assumed share of the time since the phase's previous turn or skip. A phase's load is its needed time as a share of all time, averaged over about the last three cycles as they really ran. Those left behind count in every turn that leaves them, so **work that comes in batches can show a total load above 1 on a server that keeps up.**
 - **Planning.** Each new cycle is (1.5 × changeovers + minimums) / (1 − total load), after Webster's formula, up to `longest_cycle`. Every phase gets its minimum, and the rest is shared in proportion to load.
 
@@ -177,8 +182,8 @@ These hold for any phases, reports and times. They're about the advice, so they 
 **How long a turn lasts**
 - A turn always gets its minimum, counted from its start.
 - A turn rests just when nobody is held up. Its clock runs while anyone is, and starts from zero after each time that nobody was.
-- A turn with someone to serve in a queue that isn't stalled gets all of its planned time by that clock, unless it's hurried.
-- `:keep` is only said within the planned time, and `:extend` and `:out_of_time` only once that's over.
+- A turn with someone to serve in a queue that isn't stalled gets all of its planned time by that clock, unless it's hurried or that queue is lost.
+- `:keep` is only said within the planned time, and `:extend` only once that's over. So is `:out_of_time`, unless a lost queue's turn is cut short.
 - Once its clock has run for a whole planned cycle, a turn ends at the next `advance`.
 - If anyone is held up, a turn also ends at the next `advance` once it has had its minimum and its gap, and all its queues are empty or stalled. The reason is `:thinned_out` if they're all empty, and otherwise `:stalled`. Neither is given at any other time.
 - Only an arrival in a queue that isn't lost restarts the gap.
@@ -186,6 +191,7 @@ These hold for any phases, reports and times. They're about the advice, so they 
 **Stalled and lost queues**
 - The stall time counts from the turn's start, the count's latest change or the end of a loss, whichever is latest. So reporting the same count again doesn't put off a stall.
 - A lost queue's count is 1, and it never stalls. Its turn is never extended, and ends at the first `advance` once its clock has reached the planned time.
+- Unless it's hurried, that turn ends sooner just when the rule for cutting it short says so, going by the controller's record of how long each lost queue has been served. Keeping that record is only tested.
 
 **Urgent queues**
 - Only `hurry` makes a queue urgent, and only the queue that it names. It changes no count, gap, stall or clock. If the queue is being served or is already urgent, it changes nothing but the time.
@@ -220,9 +226,9 @@ These hold for any phases, reports and times. They're about the advice, so they 
 - `Controller.new`, `recount`, `lose`, `hurry` and `advance` never panic.
 
 ## What's only tested
-- How long an extension is, that a turn that's out of time keeps that reason while a queue is urgent, the exact `until` in a turn while none is, the time that a hurried turn leaves unused, that `stalled` has each queue once and in order, `usage.used`, `usage.needed` and the loads, including a lost queue's. [tests/model.tests](tests/model.tests) compares all of these with a slow model, on random layouts and reports.
+- How long an extension is, that a turn that's out of time keeps that reason while a queue is urgent, the exact `until` in a turn while none is, the time that a hurried turn leaves unused, that `stalled` has each queue once and in order, `usage.used`, `usage.needed`, the loads, including a lost queue's, and the record of whether it has caught up. [tests/model.tests](tests/model.tests) compares all of these with a slow model, on random layouts and reports.
 - That with no urgent queue, every answer is as it would be without `hurry`. The demo, and the cases and model runs that never call it, check exact answers.
 - `usage.saturation()`, who gets the microseconds that don't divide, that the opening changeover is no longer than it has to be, which `SetupError` a bad layout gets, and the errors' messages, with the queue or phase that they name.
-- How well it works. Simulated hours of work check that the plan follows a rush, that no backlog builds up at 90% load, and that an overloaded phase doesn't swamp a quiet one. [tests/loads.tests](tests/loads.tests) checks how fast a load follows a change in the work, whatever `longest_cycle` is. [tests/detectors.tests](tests/detectors.tests) checks real waits in a rush: missing 1% of departures takes the mean from about 12s to over 5 minutes, a stall time brings it back to about 18s, and recounts to about 13s. In [tests/buses.tests](tests/buses.tests), hurrying takes a bus's longest wait at a red light from 45s or more to 17s, and adds under a second to the cars' mean wait.
+- How well it works. Simulated hours of work check that the plan follows a rush, that no backlog builds up at 90% load, and that an overloaded phase doesn't swamp a quiet one. [tests/loads.tests](tests/loads.tests) checks how fast a load follows a change in the work, whatever `longest_cycle` is. [tests/recovery.tests](tests/recovery.tests) checks that waits return to normal after a rush beside lost queues, whatever that limit is, and that those queues get their assumed shares. [tests/detectors.tests](tests/detectors.tests) checks real waits in a rush: missing 1% of departures takes the mean from about 12s to over 5 minutes, a stall time brings it back to about 18s, and recounts to about 13s. In [tests/buses.tests](tests/buses.tests), hurrying takes a bus's longest wait at a red light from 45s or more to 17s, and adds under a second to the cars' mean wait.
 
 One thing is checked at run time: `arrive` or `depart` would panic if a queue's count of arrivals or departures passed 2^56.

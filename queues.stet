@@ -2,6 +2,7 @@
 
 must only panic explicitly
 
+import ./losses { Loss }
 import ./usage { Percent, share_of, time_to_clear }
 
 const largest_recount = 1_000_000_000
@@ -33,9 +34,9 @@ type Queue {
   is_urgent: Bool = false,
   meter: Meter = Meter {},
   // It only has one while its count is lost.
-  assumed_load: Percent? = none,
+  loss: Loss? = none,
 }
-  claim if @assumed_load is not none { @waiting == 1 }
+  claim if @loss is not none { @waiting == 1 }
   claim if @is_urgent { @waiting > 0 and not @is_served }
 
 // What a queue has done since its latest turn started.
@@ -49,7 +50,7 @@ type Meter {
 
 fn Queue.is_held_up(self) -> Bool { @waiting > 0 and not @is_served }
 
-fn Queue.is_lost(self) -> Bool { @assumed_load is not none }
+fn Queue.is_lost(self) -> Bool { @loss is not none }
 
 // Whether it's known to have someone waiting.
 fn Queue.is_busy(self) -> Bool { @waiting > 0 and not @is_lost() }
@@ -74,6 +75,14 @@ fn Queue.busy_by(self, stall_time: Duration?, now: Duration) -> Duration {
 fn Queue.run_meter(edit self, stall_time: Duration?, now: Duration) {
   @meter.busy = @busy_by(stall_time, now)
   @meter.still_since = now
+}
+
+fn Queue.end_turn(edit self, began: Duration, now: Duration) {
+  claim identical(self, Queue { ..old self, is_served: false, loss: @loss })
+  claim @is_lost() == (old self).is_lost()
+
+  if @is_served and @loss is some(loss) { @loss = loss.after_turn(began, now) }
+  @is_served = false
 }
 
 pub type Queues {
@@ -166,6 +175,35 @@ pub fn Queues.idle_from(self, names: [Text]) -> Duration? {
   time
 }
 
+// When each of the turn's lost queues has been caught up for the margin, and each of its others is
+// empty or stalled, if nothing more is reported. It's none if that never happens.
+pub fn Queues.caught_up_from(self, names: [Text], began: Duration, margin: Duration) -> Duration? {
+  require began >= 0s and margin >= 0s
+
+  claim every now: Duration {
+    if now.micros() - margin.micros() >= began.micros() {
+      (result is some(from) and from <= now) == every name in names {
+        not @has_waiting(name)
+          or @has_stalled(name, now)
+          or @has_caught_up(name, began, now - margin)
+      }
+    }
+  }
+
+  var time = 0s
+  for name in names {
+    queue = @by_name.get(name) else panic("every phase's queues are known")
+    if queue.loss is some(loss) {
+      caught_up = try loss.catches_up_at(began)
+      time = max(time, try Duration.checked_from_micros(caught_up.micros() + margin.micros()))
+    } else if queue.waiting > 0 {
+      time = max(time, try queue.stalls_at(@stall_time))
+    }
+  }
+
+  time
+}
+
 // Those of the turn's queues that are stalled, once each and in the order given.
 pub fn Queues.stalled(self, names: [Text], now: Duration) -> List<Text> {
   claim every name: Text {
@@ -250,7 +288,7 @@ pub fn Queues.recount(edit self, name: Str, count: Int, now: Duration) fails Rep
     @urgent -= 1
   }
 
-  queue.assumed_load = none
+  queue.loss = none
   queue.waiting = count
   if queue.is_held_up() { @held_up += 1 }
 }
@@ -262,7 +300,11 @@ pub fn Queues.lose(edit self, name: Str, percent: Int, now: Duration) fails Repo
   if queue.waiting == 0 and not queue.is_served { @held_up += 1 }
   if queue.is_served and not queue.is_lost() { @lost_in_turn += 1 }
   queue.waiting = 1
-  queue.assumed_load = load
+  if edit queue.loss is some(loss) {
+    loss.load = load
+  } else {
+    queue.loss = Loss { load, since: now }
+  }
 }
 
 pub fn Queues.hurry(edit self, name: Str) fails ReportError {
@@ -305,7 +347,7 @@ pub fn Queues.start_turn(edit self, names: [Text], now: Duration, stall_time: Du
   }
 }
 
-pub fn Queues.end_turn(edit self, names: [Text]) {
+pub fn Queues.end_turn(edit self, names: [Text], began: Duration, now: Duration) {
   proved require every name in names { @waiting(name) is not none }
 
   claim never panics
@@ -327,7 +369,7 @@ pub fn Queues.end_turn(edit self, names: [Text]) {
     edit queue = @by_name.get(name) else panic("every phase's queues are known")
     if queue.is_served and queue.waiting > 0 { @held_up += 1 }
     if queue.is_served and queue.is_lost() { @lost_in_turn -= 1 }
-    queue.is_served = false
+    queue.end_turn(began, now)
   }
 }
 
@@ -349,8 +391,8 @@ pub fn Queues.measure(
     used = max(used, busy)
     needed = max(
       needed,
-      if queue.assumed_load is some(load) {
-        share_of(now - last_ended, load)
+      if queue.loss is some(loss) {
+        share_of(now - last_ended, loss.load)
       } else if queue.is_stalled(@stall_time, now) {
         busy
       } else {
@@ -379,6 +421,10 @@ pub spec fn Queues.has_stalled(self, name: Str, now: Duration) -> Bool {
     and @stall_time is some(stall_time)
     and @still_since(name) is some(since)
     and now.micros() - since.micros() >= stall_time.micros()
+}
+
+pub spec fn Queues.has_caught_up(self, name: Str, began: Duration, time: Duration) -> Bool {
+  @by_name.get(name)?.loss is some(loss) and loss.has_caught_up(began, time)
 }
 
 // What the reports have said of this queue is as it was.

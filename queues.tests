@@ -53,7 +53,7 @@ test "a queue is held up while it has someone and the turn doesn't serve it" {
   }
 
   expect not queues.is_any_held_up()
-  queues.end_turn(["east", "east"])
+  queues.end_turn(["east", "east"], 0s, 3s)
   queues.start_turn(["west"], 4s)
   for _ in 0..2 {
     expect queues.is_any_held_up()

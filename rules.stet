@@ -97,6 +97,20 @@ spec fn is_spent(controller: Controller, now: Duration) -> Bool {
     }
 }
 
+// The turn has a lost queue, and its clock has run for the margin. Each of its queues is empty or
+// stalled, or else is lost and had caught up a margin ago.
+spec fn is_cut_short(controller: Controller, now: Duration) -> Bool {
+  phase = controller.layout.phases[controller.phase]
+  margin = phase.minimum + controller.plan.changeovers[controller.phase] / 2
+  has_lost_queue(controller, phase)
+    and now - controller.clock_began >= margin
+    and every queue in phase.queues {
+      not is_occupied(controller, queue)
+        or is_stalled(controller, queue, now)
+        or controller.queues.has_caught_up(queue, controller.stage_began, now - margin)
+    }
+}
+
 // A turn's clock starts from zero in the call that leaves it keeping someone waiting, and runs on
 // for as long as it does.
 spec fn keeps_the_clock(before: Controller, after: Controller) -> Bool {
@@ -159,11 +173,13 @@ spec fn follows_the_rules(
 }
 
 // A turn always gets its minimum, and all of its planned time by its clock if it has someone to
-// serve in a queue that isn't stalled and holds up no urgent queue.
+// serve in a queue that isn't stalled and holds up no urgent queue, unless those are all lost
+// queues that have had their share.
 spec fn may_end(controller: Controller, now: Duration, elapsed: Int, clock: Int) -> Bool {
   phase = controller.layout.phases[controller.phase]
   elapsed >= phase.minimum.micros()
     and (is_spent(controller, now)
+      or is_cut_short(controller, now)
       or holds_up_urgent_queue(controller)
       or clock >= controller.plan.turns[controller.phase].micros())
 }
@@ -242,7 +258,8 @@ spec fn is_truthful(controller: Controller, now: Duration, action: Action) -> Bo
       and match ending.reason {
         :thinned_out => is_spent(controller, now) and is_empty(controller, phase)
         :stalled => is_spent(controller, now) and not is_empty(controller, phase)
-        :out_of_time => is_overtime and not is_spent(controller, now)
+        :out_of_time =>
+          (is_overtime or is_cut_short(controller, now)) and not is_spent(controller, now)
         :hurried => holds_up_urgent_queue(controller) and not is_spent(controller, now)
       }
   }
@@ -281,13 +298,14 @@ spec fn does_no_harm(before: Controller, after: Controller) -> Bool {
 }
 
 // After a request for advice, nobody is left waiting on a turn that's spent, or on a lost queue
-// that has had its planned time, and no urgent queue on a turn that has had its minimum. That
-// covers a turn that has only just started.
+// that has had its planned time or its share, and no urgent queue on a turn that has had its
+// minimum. That covers a turn that has only just started.
 spec fn wastes_no_time(controller: Controller) -> Bool {
   if not is_clock_running(controller) { return true }
   now = controller.latest_time
   phase = controller.layout.phases[controller.phase]
   not is_spent(controller, now)
+    and not is_cut_short(controller, now)
     and (if holds_up_urgent_queue(controller) { now - controller.stage_began < phase.minimum })
     and if has_lost_queue(controller, phase) {
       now - controller.clock_began < controller.plan.turns[controller.phase]

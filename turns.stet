@@ -362,8 +362,12 @@ fn Controller.advance_turn(edit self) -> Advice {
   if not @is_wanted_elsewhere() { return Advice { action: :rest(@phase), until: none } }
 
   planned = @plan.turns[@phase]
-  spare = if @queues.is_any_lost_in_turn() { 0s } else { spare_time(@histories, @phase) }
-  longest = min(planned + spare, @plan.cycle)
+  longest = if @queues.is_any_lost_in_turn() {
+    min(planned, @catches_up_after() else planned)
+  } else {
+    min(planned + spare_time(@histories, @phase), @plan.cycle)
+  }
+
   thins_out = @thins_out_after()
   if thins_out is some(length) and @elapsed() >= length {
     return @end_turn(if @has_waiting(@layout.phases[@phase]) { :stalled } else { :thinned_out })
@@ -379,7 +383,7 @@ fn Controller.advance_turn(edit self) -> Advice {
   }
 
   (action, limit) = if @clock() < planned {
-    (Action.keep(@phase), planned)
+    (Action.keep(@phase), min(planned, longest))
   } else {
     (Action.extend(@phase), longest)
   }
@@ -405,9 +409,29 @@ fn Controller.thins_out_after(self) -> Duration? {
   max(length, last_arrival - @stage_began + phase.gap)
 }
 
-fn Controller.end_turn(edit self, reason: Reason) -> Advice {
+// How long a turn with a lost queue is worth keeping by its clock if nothing more is reported, or
+// none if there's no end to that. It can't thin out, and its plan may be for a rush that's over.
+// The margin is the phase's part of the slack in Webster's cycle. The gap has no say, or a trickle
+// in a counted queue could hold all of the time that was planned for the lost one.
+fn Controller.catches_up_after(self) -> Duration? {
   proved require @stage is :turn
 
+  claim if has_lost_queue(self, @layout.phases[@phase]) {
+    (result is some(length) and @clock() >= length) == is_cut_short(self, @latest_time)
+  }
+
+  claim if result is some(length) { length >= @layout.phases[@phase].minimum }
+
+  phase = @layout.phases[@phase]
+  margin = phase.minimum + @layout.changeovers[@phase] / 2
+  caught_up = try @queues.caught_up_from(phase.queues, @stage_began, margin)
+  max(margin, caught_up - @clock_began)
+}
+
+fn Controller.end_turn(edit self, reason: Reason) -> Advice {
+  proved require @stage is :turn and keeps_someone_waiting(self)
+
+  claim never panics
   claim result.action is :end(ending)
     and hands_over(old self, old @latest_time, ending, self)
     and ending.reason == reason
@@ -431,7 +455,7 @@ fn Controller.end_turn(edit self, reason: Reason) -> Advice {
 
   changeover = @changeover_to(choice.next)
 
-  @queues.end_turn(@layout.phases[@phase].queues)
+  @queues.end_turn(@layout.phases[@phase].queues, @stage_began, @latest_time)
   @turn_ended[@phase] = @latest_time
   @histories[@phase].record(ending.usage, @plan.cycle, @latest_time)
   for phase in choice.skipped {

@@ -28,6 +28,8 @@ data Past {
 
 data Turn { phase: Size, ended: Duration }
 
+data Service { queue: Text, from: Duration, to: Duration }
+
 type Model {
   phases: List<Phase>,
   pasts: List<Past>,
@@ -39,6 +41,10 @@ type Model {
   // When the turn started, or else when it's due to.
   starts: Duration,
   reports_before_turn: Size = 0,
+  // The time that each lost queue's share counts from.
+  shares_from: Map<Text, Duration> = Map(),
+  // Every turn that each queue has had.
+  services: List<Service> = [],
   urgent: Set<Text> = Set(),
 }
 
@@ -74,6 +80,10 @@ fn state_in(reports: [Report], queue: Str) -> State {
 // A lost queue's arrivals and departures change nothing but the time.
 fn Model.report(edit self, report: Report) {
   if report.event is :arrive | :depart and @is_lost(report.queue) { return }
+  if report.event is :lose(_) and not @is_lost(report.queue) {
+    @shares_from[report.queue] = report.time
+  }
+
   @reports.push(report)
   if report.event is :hurry and not @is_served(report.queue) { @urgent.add(report.queue) }
   if not @has_waiting(report.queue) { _ = @urgent.swap_remove(report.queue) }
@@ -99,7 +109,7 @@ fn Model.advance(edit self, plan: Plan, now: Duration) -> Advice {
   if not @holds_someone_up(@reports) { return Advice { action: :rest(@phase), until: none } }
 
   clock_start = @clock_start()
-  planned_end = clock_start + plan.turns[@phase]
+  planned_end = min(clock_start + plan.turns[@phase], @cut_at(plan) else forever)
   latest_end = min(planned_end + @extension(), clock_start + plan.cycle)
   thin_at = @thin_at() else Int.max_value() * 1us
   if now >= thin_at {
@@ -140,6 +150,43 @@ fn Model.extension(self) -> Duration {
   if @phases[@phase].queues.any(queue => @is_lost(queue)) { return 0s }
   others = @pasts[..@phase] + @pasts[@phase + 1..]
   max(others.sum(past => (past.planned + past.rested - past.length).micros()), 0) * 1us
+}
+
+// When a turn with a lost queue is cut short, if its plan lasts that long.
+fn Model.cut_at(self, plan: Plan) -> Duration? {
+  phase = @phases[@phase]
+  if not phase.queues.any(queue => @is_lost(queue)) { return none }
+  margin = phase.minimum + plan.changeovers[@phase] / 2
+  var time = @clock_start() + margin
+  for queue in phase.queues {
+    if @is_lost(queue) {
+      // This searches for the first time at which it has caught up.
+      var low = @starts, high = @starts + 1_000_000h
+      if not @has_caught_up(queue, high) { return none }
+      while low < high {
+        middle = (low + high) / 2
+        if @has_caught_up(queue, middle) { high = middle } else { low = middle + 1us }
+      }
+
+      time = max(time, low + margin)
+    } else if @has_waiting(queue) {
+      time = max(time, try @stall_at(queue))
+    }
+  }
+
+  time
+}
+
+// Whether a lost queue will have had its share by this time, if the turn goes on.
+fn Model.has_caught_up(self, queue: Str, time: Duration) -> Bool {
+  :lost(percent) = state_in(@reports, queue) else return false
+  from = @shares_from.get(queue) else never
+  var served = time - max(@starts, from)
+  for service in @services {
+    if service.queue == queue { served += max(service.to - max(service.from, from), 0s) }
+  }
+
+  percent < 100 and time >= from and served * 100 >= (time - from) * percent
 }
 
 // The positions of this turn's reports that changed a queue's count.
@@ -198,6 +245,10 @@ fn Model.end(edit self, plan: Plan, now: Duration, reason: Reason) -> Advice {
   }
 
   @remember(@phase, plan, usage.length, usage.rested, usage.needed, now)
+  for queue in Set.of(from.queues) {
+    if @has_caught_up(queue, now) { @shares_from[queue] = now }
+    @services.push(Service { queue, from: @starts, to: now })
+  }
 
   var skipped = List<Size>(), next = (@phase + 1) % @phases.size
   while not @phases[next].queues.any(queue => @has_waiting(queue)) {

@@ -23,6 +23,9 @@ type Step = arrive(Road) | depart(Road) | run(Seconds) | oversleep(Seconds)
 type FaultyStep = plain(Step) | recount(Road, Count) | lose(Road, Seconds)
 type BusStep = faulty(FaultyStep) | hurry(Road) | bus(Road)
 
+// A lost queue's lowest assumed load, and how long it has been served in the turns that have ended.
+data Share { percent: Int, lost_at: Duration, served: Duration = 0s }
+
 type Watcher {
   phases: List<Phase>,
   longest_cycle: Duration,
@@ -30,6 +33,7 @@ type Watcher {
   now: Duration = 0s,
   waiting: List<Text> = [],
   lost: Set<Text> = Set(),
+  shares: Map<Text, Share> = Map(),
   urgent: Set<Text> = Set(),
   // When each queue's count last changed, and when it last had an arrival.
   moved_at: Map<Text, Duration> = Map(),
@@ -108,11 +112,15 @@ fn Watcher.take_faulty_step(edit self, step: FaultyStep) {
       @controller.recount(road.name, count, @now)
       @set_count(road.name, count)
       _ = @lost.swap_remove(road.name)
+      _ = @shares.swap_remove(road.name)
     } else {
       expect @controller.recount(road.name, count, @now) fails :unknown_queue(_)
     }
     :lose(road, twelfths) => if @is_known(road) {
-      @controller.lose(road.name, twelfths * 100 / 12, @now)
+      percent = twelfths * 100 / 12
+      @controller.lose(road.name, percent, @now)
+      edit share = @shares.get_or_insert(road.name, Share { percent, lost_at: @now })
+      share.percent = min(share.percent, percent)
       @lost.add(road.name)
       @set_count(road.name, 1)
     } else {
@@ -174,6 +182,14 @@ fn Watcher.is_spent(self, phase: Phase) -> Bool {
   @now - @changed_at >= phase.minimum and phase.queues.all(queue => {
     is_in_gap = @arrived_at.get(queue) is some(time) and @now - time < phase.gap
     not is_in_gap and not @has_work(phase, queue)
+  })
+}
+
+// Whether its only work is in lost queues, each of which has had its share since it was lost.
+fn Watcher.may_be_cut_short(self, phase: Phase) -> Bool {
+  @has_lost(phase) and phase.queues.all(queue => {
+    share = @shares.get(queue) else return not @has_work(phase, queue)
+    share.served * 100 >= (@now - share.lost_at) * share.percent
   })
 }
 
@@ -258,10 +274,14 @@ fn Watcher.watch_end(edit self, ending: Ending) {
   phase = @phases[ending.phase]
   expect length >= phase.minimum
   expect ending.usage.length == length and ending.usage.rested == length - @clock()
+  for queue in Set.of(phase.queues) {
+    if edit @shares.get(queue) is some(share) { share.served += min(length, @now - share.lost_at) }
+  }
+
   if ending.reason is :hurried {
     expect @urgent.any(queue => not phase.queues.has(queue)) and not @is_spent(phase)
   } else if phase.queues.any(queue => @waiting.has(queue)) and not @is_spent(phase) {
-    expect @clock() >= ending.usage.planned
+    expect @clock() >= ending.usage.planned or @may_be_cut_short(phase)
   }
 
   expect 0s <= ending.usage.used <= length
