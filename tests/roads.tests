@@ -10,13 +10,16 @@ pub fn phase_of(take queues: List<Text>) -> Phase {
   Phase { queues, minimum: 8s, changeover: 15s, gap: 3s, must_clear: true }
 }
 
+data Vehicle { arrived: Duration, is_bus: Bool }
+
 pub type Roads {
   pub controller: Controller,
   pub readonly now: Duration = 0s,
   phases: List<Phase>,
-  // When each of those who are waiting arrived.
-  queued: Map<Text, Deque<Duration>> = Map(),
+  queued: Map<Text, Deque<Vehicle>> = Map(),
   started: Duration = 0s,
+  // Those of the buses that have left.
+  pub readonly bus_waits: List<Duration> = [],
   // The rest only cover the time since this, and those who have arrived since.
   measured_from: Duration = 0s,
   longest_waits: Map<Text, Duration> = Map(),
@@ -32,8 +35,8 @@ pub fn Roads.bridge(longest_cycle: Duration = 150s) -> Roads {
   Roads.new([phase_of(["east"]), phase_of(["west"])], longest_cycle)
 }
 
-pub fn Roads.arrive(edit self, road: Str) {
-  @queued.get_or_insert(road, Deque()).push_back(@now)
+pub fn Roads.arrive(edit self, road: Str, is_bus: Bool = false) {
+  @queued.get_or_insert(road, Deque()).push_back(Vehicle { arrived: @now, is_bus })
   @controller.arrive(road, @now)
 }
 
@@ -46,8 +49,9 @@ pub fn Roads.tick(edit self) {
   if (@now - @started) % headway != 0s { return }
   for road in @phases[phase].queues {
     edit queue = @queued.get(road) else continue
-    arrived = queue.pop_front() else continue
+    Vehicle { arrived, is_bus } = queue.pop_front() else continue
     @controller.depart(road, @now)
+    if is_bus { @bus_waits.push(@now - arrived) }
     if arrived >= @measured_from {
       edit longest = @longest_waits.get_or_insert(road, 0s)
       longest = max(longest, @now - arrived)
@@ -69,9 +73,15 @@ pub fn Roads.start_measuring(edit self) {
   @green.fill(0s)
 }
 
+pub fn Roads.waiting(self, road: Str) -> Size { @queued.get(road)?.size else 0 }
+
+pub fn Roads.has_bus(self, road: Str) -> Bool {
+  @queued.get(road) is some(queue) and queue.any(vehicle => vehicle.is_bus)
+}
+
 // This counts those who are still waiting, too.
 pub fn Roads.longest_wait(self, road: Str) -> Duration {
-  oldest = @queued.get(road)?.first() else @now
+  oldest = @queued.get(road)?.first()?.arrived else @now
   max(@longest_waits.get(road) else 0s, @now - max(oldest, @measured_from))
 }
 
