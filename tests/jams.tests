@@ -3,6 +3,10 @@
 import random
 import ./roads { Roads }
 
+type Hourly = Int where 0 <= it <= 600
+type Percent = Int where 0 <= it <= 100
+type Backlog = Int where 0 <= it <= 200
+
 const sides: List<Text> = ["east", "west"]
 
 // This has to do what README.md's bus example does.
@@ -13,7 +17,13 @@ fn hurry_as_advised(edit bridge: Roads) {
 }
 
 // Runs eight hours of random arrivals, at these rates an hour for east and west.
-fn run_at_random(edit bridge: Roads, cars: [Int; 2], buses: [Int; 2], seed: Int) {
+fn run_at_random(
+  edit bridge: Roads,
+  cars: [Int; 2],
+  buses: [Int; 2],
+  seed: Int,
+  hurries: Bool = true,
+) {
   var rng = random.new(seed)
   while bridge.now < 8h {
     for at, side in sides {
@@ -21,7 +31,7 @@ fn run_at_random(edit bridge: Roads, cars: [Int; 2], buses: [Int; 2], seed: Int)
       if rng.below(3600) < buses[at] { bridge.arrive(side, is_bus: true) }
     }
 
-    hurry_as_advised(edit bridge)
+    if hurries { hurry_as_advised(edit bridge) }
     bridge.tick()
   }
 }
@@ -47,4 +57,32 @@ test "random traffic with buses on both sides doesn't jam" {
   var bridge = Roads.bridge()
   run_at_random(edit bridge, cars: [600, 600], buses: [12, 12], seed: each(1..=10))
   expect bridge.waiting("east") + bridge.waiting("west") < 100
+}
+
+test "traffic that the bridge can carry doesn't jam, however much of it is buses" (
+  vehicles: [Hourly; 2],
+  bus_percents: [Percent; 2],
+  backlog: Backlog,
+  seed: Int,
+) {
+  var bridge = Roads.bridge()
+  for at, side in sides {
+    for place in 0..backlog { bridge.arrive(side, is_bus: place % 100 < bus_percents[at]) }
+  }
+
+  buses = [vehicles[0] * bus_percents[0] / 100, vehicles[1] * bus_percents[1] / 100]
+  run_at_random(edit bridge, cars: [vehicles[0] - buses[0], vehicles[1] - buses[1]], buses, seed)
+  expect bridge.waiting("east") + bridge.waiting("west") < 100
+}
+
+test "buses on one road gain" {
+  (cars, seed) = (each([600, 200], [600, 600]), each(1, 2, 3))
+  var plain = Roads.bridge(), hurried = Roads.bridge()
+  run_at_random(edit plain, cars, buses: [0, 12], seed, hurries: false)
+  run_at_random(edit hurried, cars, buses: [0, 12], seed)
+  expect mean_bus_wait(hurried) < mean_bus_wait(plain) * 9 / 10
+}
+
+fn mean_bus_wait(bridge: Roads) -> Duration {
+  bridge.bus_waits.sum(wait => wait.micros()) / bridge.bus_waits.size * 1us
 }
