@@ -69,6 +69,11 @@ Call `hurry` to mark a queue as urgent. Any turn that can't serve it then ends a
 ```stet
 import you/turns { Controller, Phase }
 
+// Hurrying loses time, so only do it while the bridge is keeping up.
+fn has_short_queues(bridge: Controller) -> Bool {
+  ["east", "west"].sum(queue => bridge.waiting(queue) else 0) < 20
+}
+
 fn main() {
   east = Phase { queues: ["east"], minimum: 8s, changeover: 15s, gap: 3s, must_clear: true }
   var bridge = Controller.new([east, Phase { ..east, queues: ["west"] }], longest_cycle: 150s)
@@ -87,7 +92,7 @@ fn main() {
       is_bus_waiting = false
     }
 
-    if is_bus_waiting { bridge.hurry("west", now) }
+    if is_bus_waiting and has_short_queues(bridge) { bridge.hurry("west", now) }
 
     match bridge.advance(now).action {
       :start(phase) => Console.print("{now}: green for phase {phase}")
@@ -103,6 +108,10 @@ fn main() {
 40s: green for phase 1
 ```
 
+**Too much hurrying can cause a lasting jam, which traps the buses too.** A hurried turn is short, so more of the time goes on changeovers and the queues grow. Long queues always hold a bus, so if you keep hurrying them, every turn gets only its minimum and they never clear.
+
+So **only call `hurry` while few are waiting in all the queues together.** The example's 20 is a third of the 60 that this bridge can serve in its longest cycle, at one every 2s, which is a good place to start with yours. Hurrying then stops by itself whenever a backlog builds up, however many buses there are. Hurrying each bus just once isn't enough if they come often. A lost queue's count doesn't show its backlog, so hurry sparingly beside one.
+
 **The bus may still have to wait for:**
 - The rest of the current turn's minimum.
 - Every changeover on the way, in full, and any `must_clear` phase that's still clearing.
@@ -110,7 +119,7 @@ fn main() {
 - The rest of the round, if the changeover under way has already passed its phase.
 - Those ahead of it in its queue. It gets an ordinary turn, which can run out, or be hurried for another urgent queue. No urgent queue ranks above another, so they're reached in the phases' order.
 
-So a bus can miss its turn, and marking a queue that's being served does nothing. That's why the example **calls `hurry` on every tick until the bus has left.** It's also enough to call it again after each `:end`. If some queue is nearly always urgent, the other phases only get their minimums, and their queues can grow.
+So a bus can miss its turn, and marking a queue that's being served does nothing. That's why the example calls `hurry` again on each tick until the bus has left, as long as the queues are short.
 
 ## When a detector miscounts or dies
 A missed departure leaves someone in the count for good, so their phase takes all of its time in every cycle. To guard against that, give each phase a `stall_time`. A queue that's being served is stalled while it has someone waiting and its count has stood still for that long in this turn. The turn then ends as if that queue were empty, with the reason `:stalled`.
@@ -229,6 +238,6 @@ These hold for any phases, reports and times. They're about the advice, so they 
 - How long an extension is, that a turn that's out of time keeps that reason while a queue is urgent, the exact `until` in a turn while none is, the time that a hurried turn leaves unused, that `stalled` has each queue once and in order, `usage.used`, `usage.needed`, the loads, including a lost queue's, and the record of whether it has caught up. [tests/model.tests](tests/model.tests) compares all of these with a slow model, on random layouts and reports.
 - That with no urgent queue, every answer is as it would be without `hurry`. The demo, and the cases and model runs that never call it, check exact answers.
 - `usage.saturation()`, who gets the microseconds that don't divide, that the opening changeover is no longer than it has to be, which `SetupError` a bad layout gets, and the errors' messages, with the queue or phase that they name.
-- How well it works. Simulated hours of work check that the plan follows a rush, that no backlog builds up at 90% load, and that an overloaded phase doesn't swamp a quiet one. [tests/loads.tests](tests/loads.tests) checks how fast a load follows a change in the work, whatever `longest_cycle` is. [tests/recovery.tests](tests/recovery.tests) checks that waits return to normal after a rush beside lost queues, whatever that limit is, and that those queues get their assumed shares. [tests/detectors.tests](tests/detectors.tests) checks real waits in a rush: missing 1% of departures takes the mean from about 12s to over 5 minutes, a stall time brings it back to about 18s, and recounts to about 13s. In [tests/buses.tests](tests/buses.tests), hurrying takes a bus's longest wait at a red light from 45s or more to 17s, and adds under a second to the cars' mean wait.
+- How well it works. Simulated hours of work check that the plan follows a rush, that no backlog builds up at 90% load, and that an overloaded phase doesn't swamp a quiet one. [tests/loads.tests](tests/loads.tests) checks how fast a load follows a change in the work, whatever `longest_cycle` is. [tests/recovery.tests](tests/recovery.tests) checks that waits return to normal after a rush beside lost queues, whatever that limit is, and that those queues get their assumed shares. [tests/detectors.tests](tests/detectors.tests) checks real waits in a rush: missing 1% of departures takes the mean from about 12s to over 5 minutes, a stall time brings it back to about 18s, and recounts to about 13s. In [tests/buses.tests](tests/buses.tests), hurrying one road's buses on every tick takes their longest wait at a red light from 45s or more to 17s, and adds under a second to the cars' mean wait. [tests/jams.tests](tests/jams.tests) checks that hurrying as advised above doesn't jam the bridge, with up to 600 vehicles an hour each way and any share of buses, and that buses on one road still gain.
 
 One thing is checked at run time: `arrive` or `depart` would panic if a queue's count of arrivals or departures passed 2^56.

@@ -11,6 +11,7 @@ const sides: List<Text> = ["east", "west"]
 
 // This has to do what README.md's bus example does.
 fn hurry_as_advised(edit bridge: Roads) {
+  if sides.sum(side => bridge.controller.waiting(side) else never) >= 20 { return }
   for side in sides {
     if bridge.has_bus(side) { bridge.controller.hurry(side, bridge.now) }
   }
