@@ -35,7 +35,9 @@ fn main() {
 
 [demo/main.stet](demo/main.stet) runs a whole day at a junction, and prints how the plan follows the traffic.
 
-A phase is known by its position in the list, which is also the order of the turns. A queue may be in several phases. If a changeover depends on which phase is next, add `changeover_to: Map.of_pairs([(2, 40s)])`. `longest_cycle` limits the plan, and a real cycle or wait can be longer (see [NOTES.md](NOTES.md)).
+A phase is known by its position in the list, which is also the order of the turns. If a changeover depends on which phase is next, add `changeover_to: Map.of_pairs([(2, 40s)])`. `longest_cycle` limits the plan, and a real cycle or wait can be longer (see [NOTES.md](NOTES.md)).
+
+A queue may be in several phases, but **list it only in phases that can be relied on to serve it.** The package can't know who is really blocked, so it takes all of a turn's queues as being served, and never ends the turn for their sake. With the phases [ahead, turn], [turn] and [side], if turn can only move in its own phase, the first phase rests for as long as side is empty, and turn can wait forever. Neither a stall time nor `hurry` helps. Use [ahead], [turn] and [side] instead, and still report anyone who slips through at other times: `depart` is accepted outside a queue's turn.
 
 **If you're timing a junction or a bridge, mark every phase `must_clear: true`.** Otherwise a changeover only applies between one turn and the very next. That's right for tool changes, but if a to c takes 40s, a short turn for b can let c in while a's traffic is still crossing. No other phase starts until a marked phase's changeover to it has passed since the marked phase's latest turn ended, whatever turns came between. The changeover under way is just made longer.
 
@@ -178,7 +180,7 @@ Nothing shows when a lost queue empties, and its plan may have been made for a r
 - **Planning.** Each new cycle is (1.5 × changeovers + minimums) / (1 − total load), after Webster's formula, up to `longest_cycle`. Every phase gets its minimum, and the rest is shared in proportion to load.
 
 ## What's proved
-These hold for any phases, reports and times. They're about the advice, so they depend on your reporting truly and following it. **None of them limits how long one person waits, even in an urgent queue:** a phase is sure of its turn, but the turn may not reach everyone in its queues.
+These hold for any phases, reports and times. They're about the advice, so they depend on your reporting truly and following it. **None of them limits how long one person waits, even in an urgent queue:** a turn may not reach everyone in its queues, and someone who is blocked in a queue that the current phase lists can wait for as long as that phase rests.
 
 [rules.stet](rules.stet), [planning.stet](planning.stet), [turns.stet](turns.stet) and [layout.stet](layout.stet) have the exact statements. Below, someone is *held up* if they're waiting in a queue that the current turn can't serve.
 
@@ -186,7 +188,7 @@ These hold for any phases, reports and times. They're about the advice, so they 
 - Only one phase is served at a time: a turn starts only after the one before it has ended.
 - Every changeover gets the full time that you gave for that switch. It's only made longer by as much as a `must_clear` phase needs. The first `advance` after it starts the next turn.
 - After a `must_clear` phase's turn, no other phase starts until the changeover from the one to the other has passed, whatever turns came between. Time zero counts as the end of such a turn.
-- When a turn ends, the next goes to the nearest phase in the order that has someone waiting then, even in a stalled or lost queue. So a phase with someone waiting is never skipped, and has a turn within one round.
+- When a turn ends, the next goes to the nearest phase in the order that has someone waiting then, even in a stalled or lost queue. So a phase with someone waiting is never skipped, and has a turn within one round as long as turns keep ending. They don't while nobody is held up, so a phase whose only waiting queues are also in the current phase may never get its turn.
 
 **How long a turn lasts**
 - A turn always gets its minimum, counted from its start.
