@@ -1,0 +1,35 @@
+#!/bin/sh
+# Runs each of README.md's examples, and compares what it prints with what README.md shows.
+set -eu
+
+mkdir -p tmp
+work=$(mktemp -d tmp/readme.XXXXXX)
+trap 'rm -rf "$work"' EXIT
+
+# The nth example goes in example_n.stet, and its output in example_n.txt.
+awk -v work="$work" '
+  /^```stet$/ { file = work "/example_" ++count ".stet"; next }
+  /^```text$/ { file = work "/example_" count ".txt"; next }
+  /^```$/ { file = ""; next }
+  file { sub("you/turns", "turns"); print > file }
+' README.md
+
+# Runs an example with a line added before the first that has some text.
+run_with() {
+  awk -v before="$2" -v line="$3" '
+    !added && index($0, before) { print line; added = 1 }
+    { print }
+    END { exit !added }
+  ' "$1" > "$work/changed.stet"
+  stet run "$work/changed.stet"
+}
+
+for example in "$work"/example_*.stet; do
+  stet run "$example" > "$work/printed"
+  diff "${example%.stet}.txt" "$work/printed"
+done
+
+# Someone whose arrival was missed leaves just before the bus.
+run_with "$work/example_2.stet" 'if second == 42' \
+  '    if second == 41 { bridge.depart("west", now) }' > "$work/printed"
+diff "$work/example_2.txt" "$work/printed"
