@@ -33,3 +33,9 @@ done
 run_with "$work/example_2.stet" 'if second == 42' \
   '    if second == 41 { bridge.depart("west", now) }' > "$work/printed"
 diff "$work/example_2.txt" "$work/printed"
+
+# Every count is wiped on every tick, so that each departure and hurry finds its queue empty.
+for example in "$work"/example_*.stet; do
+  run_with "$example" 'if second ==' \
+    '    for queue in ["east", "west"] { bridge.recount(queue, 0, now) }' > /dev/null
+done
