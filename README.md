@@ -17,7 +17,9 @@ fn main() {
   for second in 0..=60 {
     now = second * 1s
     if second == 5 { bridge.arrive("west", now) }
-    if second == 41 { bridge.depart("west", now) }
+    if second == 41 {
+      bridge.depart("west", now) catch :nobody_waiting(_) {}  // Its arrival may have been missed.
+    }
 
     match bridge.advance(now).action {
       :start(phase) => Console.print("{now}: green for phase {phase}")
@@ -65,6 +67,14 @@ Call `advance` on a regular tick, or else after each report and at `until`. A la
 | `:end(ending)` | Stop, and change over to `ending.next`. It also has the `reason`, the phases that are `skipped`, the queues that are `stalled`, and the turn's `usage`. |
 | `:wait` | Serve nobody until the changeover is over. |
 
+## When a report is refused
+A refused call changes nothing, but a failure that you don't catch ends your program, perhaps with a light left green. A live program should expect these:
+- **`depart` fails with `:nobody_waiting`** when an arrival was missed, as detectors often do. They've gone, so catch it and carry on, as the examples do. If it happens often, log it and recount the queue.
+- **`hurry` fails with `:nobody_waiting`** when a missed arrival has left the count at 0. If the bus is still there, report it with `arrive`, or its phase may be skipped. Then hurry it again.
+- **Any call fails with `:time_went_back`** if it's stamped earlier than the latest call that was accepted, as a delayed report can be. **Never drop such a report,** since a phase whose arrival is dropped can be skipped until someone else comes. Keep the latest time that you've passed, and give each call `max(stamp, latest)`, or stamp each report as you make the call.
+
+Any other refusal means that your program gave a wrong queue or number.
+
 ## Hurrying a bus or a rush job
 Call `hurry` to mark a queue as urgent. Any turn that can't serve it then ends as soon as it has had its minimum, with the reason `:hurried`, even if it has someone to serve. The mark goes when a turn that serves the queue starts, or when the queue's count falls to 0.
 
@@ -90,11 +100,14 @@ fn main() {
     }
 
     if second == 42 {
-      bridge.depart("west", now)
+      bridge.depart("west", now) catch :nobody_waiting(_) {}  // An arrival may have been missed.
       is_bus_waiting = false
     }
 
-    if is_bus_waiting and has_short_queues(bridge) { bridge.hurry("west", now) }
+    if is_bus_waiting and has_short_queues(bridge) {
+      // A missed arrival can take the count to 0 with the bus still there, so put the bus back.
+      bridge.hurry("west", now) catch :nobody_waiting(_) { bridge.arrive("west", now) }
+    }
 
     match bridge.advance(now).action {
       :start(phase) => Console.print("{now}: green for phase {phase}")
@@ -151,7 +164,9 @@ fn main() {
   for queue in ["east", "east", "west"] { bridge.arrive(queue, 0s) }
   for second in 0..=30 {
     now = second * 1s
-    if second == 19 { bridge.depart("east", now) }  // The other departure is missed.
+    if second == 19 {
+      bridge.depart("east", now) catch :nobody_waiting(_) {}  // The other departure is missed.
+    }
 
     if bridge.advance(now).action is :end(ending) {
       for queue in ending.stalled {
@@ -239,6 +254,7 @@ These hold for any phases, reports and times. They're about the advice, so they 
 ## What's only tested
 - How long an extension is, that a turn that's out of time keeps that reason while a queue is urgent, the exact `until` in a turn while none is, the time that a hurried turn leaves unused, that `stalled` has each queue once and in order, `usage.used`, `usage.needed`, the loads, including a lost queue's, and the record of whether it has caught up. [tests/model.tests](tests/model.tests) compares all of these with a slow model, on random layouts and reports.
 - That with no urgent queue, every answer is as it would be without `hurry`. The demo, and the cases and model runs that never call it, check exact answers.
+- That the examples above print what's shown, and carry on when a count is too low. [test/readme.sh](test/readme.sh) runs them.
 - `usage.saturation()`, who gets the microseconds that don't divide, that the opening changeover is no longer than it has to be, which `SetupError` a bad layout gets, and the errors' messages, with the queue or phase that they name.
 - How well it works. Simulated hours of work check that the plan follows a rush, that no backlog builds up at 90% load, and that an overloaded phase doesn't swamp a quiet one. [tests/loads.tests](tests/loads.tests) checks how fast a load follows a change in the work, whatever `longest_cycle` is. [tests/recovery.tests](tests/recovery.tests) checks that waits return to normal after a rush beside lost queues, whatever that limit is, and that those queues get their assumed shares. [tests/detectors.tests](tests/detectors.tests) checks real waits in a rush: missing 1% of departures takes the mean from about 12s to over 5 minutes, a stall time brings it back to about 18s, and recounts to about 13s. In [tests/buses.tests](tests/buses.tests), hurrying one road's buses on every tick takes their longest wait at a red light from 45s or more to 17s, and adds under a second to the cars' mean wait. [tests/jams.tests](tests/jams.tests) checks that hurrying as advised above doesn't jam the bridge, with up to 600 vehicles an hour each way and any share of buses, and that buses on one road still gain.
 
