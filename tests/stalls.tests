@@ -1,6 +1,7 @@
 // Checks stalls on README.md's bridge. Each turn is planned for 15.5s, and east starts at 15s.
 
 import turns { Advice, Controller, Ending, Phase, Usage }
+import ./roads { Roads }
 
 const east = Phase { queues: ["east"], minimum: 8s, changeover: 15s, gap: 3s, stall_time: 5s }
 const west = Phase { ..east, queues: ["west"] }
@@ -130,4 +131,51 @@ test "a stall time that never runs out doesn't stall a queue at the last time th
 
   ending = end_at(edit machine, last)
   expect ending.reason == :out_of_time and ending.stalled.is_empty()
+}
+
+test "only a queue's first arrival in a turn puts off a stall, but later ones restart the gap" {
+  var bridge = started(east, ["east", "west"])
+  for now in [19s, 22s] { bridge.arrive("east", now) }
+  expect bridge.advance(23s) == Advice { action: :keep(0), until: 25s }
+
+  ending = end_at(edit bridge, 25s)
+  expect ending.reason == :stalled and bridge.waiting("east") == 3
+  expect ending.usage == Usage { planned: 15.5s, length: 10s, used: 4s, needed: 4s }
+}
+
+test "after a departure or a recount, one more arrival puts off a stall" {
+  var bridge = started(east, ["east", "west"])
+  bridge.arrive("east", 19s)
+  if each(false, true) { bridge.depart("east", 21s) } else { bridge.recount("east", 4, 21s) }
+  bridge.arrive("east", 22s)
+  expect bridge.advance(23s) == Advice { action: :keep(0), until: 27s }
+
+  ending = end_at(edit bridge, 27s)
+  expect ending.reason == :stalled and ending.usage.used == 7s and ending.usage.needed == 7s
+}
+
+test "a queue that stalled during a rest is only given one more chance by arrivals" {
+  var bridge = started(east, ["east"])
+  bridge.arrive("east", 100s)
+  bridge.arrive("west", 101s)
+  expect bridge.advance(101s) == Advice { action: :keep(0), until: 105s }
+  bridge.arrive("east", 103s)
+  expect bridge.advance(103s) == Advice { action: :keep(0), until: 106s }
+
+  ending = end_at(edit bridge, 106s)
+  expect ending.reason == :stalled
+  expect ending.usage == Usage { planned: 15.5s, length: 91s, rested: 86s, used: 0s, needed: 0s }
+}
+
+test "a blocked queue that people keep joining doesn't take the other side's time" {
+  interval = each(4s, 1s)
+  var bridge = Roads.new([east, west])
+  while bridge.now < 1h {
+    // Only the controller is told, so that they never leave.
+    if bridge.now % interval == 0s { bridge.controller.arrive("east", bridge.now) }
+    if bridge.now % 4s == 0s { bridge.arrive("west") }
+    bridge.tick()
+  }
+
+  expect bridge.waiting("west") < 20 and bridge.controller.plan.turns[0] < 20s
 }
