@@ -3,6 +3,11 @@
 import turns { Advice, Controller, Ending, Phase, Usage }
 import ./roads { Roads }
 
+type Seconds = Int where 1 <= it <= 9
+
+// What can be reported while nobody leaves a queue.
+type Blocked = arrive | same_recount | hurry | advance
+
 const east = Phase { queues: ["east"], minimum: 8s, changeover: 15s, gap: 3s, stall_time: 5s }
 const west = Phase { ..east, queues: ["west"] }
 
@@ -178,4 +183,35 @@ test "a blocked queue that people keep joining doesn't take the other side's tim
   }
 
   expect bridge.waiting("west") < 20 and bridge.controller.plan.turns[0] < 20s
+}
+
+test "arrivals alone can't keep a queue from stalling, or make it look busy" (
+  stall_seconds: Seconds,
+  was_waiting: Bool,
+  first_after: Seconds,
+  steps: List<(Seconds, Blocked)>,
+) {
+  stall_time = stall_seconds * 1s
+  var bridge = started(Phase { ..east, stall_time }, [])
+  if was_waiting { bridge.recount("east", 1, 15s) }
+  first = 15s + first_after * 1s
+  bridge.arrive("east", first)
+
+  var now = first
+  for (seconds, step) in steps {
+    now += seconds * 1s
+    match step {
+      :arrive => bridge.arrive("east", now)
+      :same_recount => bridge.recount("east", bridge.waiting("east") else never, now)
+      :hurry => bridge.hurry("east", now)
+      :advance => _ = bridge.advance(now)
+    }
+  }
+
+  // An urgent queue ends the turn, to show how east stands.
+  now = max(now, max(first + stall_time, 23s))
+  bridge.arrive("west", now)
+  bridge.hurry("west", now)
+  ending = end_at(edit bridge, now)
+  expect ending.stalled == ["east"] and ending.usage.needed < stall_time
 }
