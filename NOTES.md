@@ -23,6 +23,7 @@ None.
 17. With no queue marked as urgent, no answer depends on the rules for that.
 18. Once a rush has cleared, a lost queue's turns go back to what the load calls for, however long a cycle is allowed.
 19. Unless it's hurried, a lost queue's turn only ends before its planned time once that queue has caught up with its assumed share.
+20. With a stall time, arrivals alone can't keep a queue from stalling.
 
 ## Other rules
 - A new controller serves nobody for the longest changeover that leads to the first phase, since it can't know who was being served before. Then the first phase starts, even if it's empty.
@@ -47,8 +48,8 @@ None.
 - At each of a phase's turns or skips, its past keeps three quarters of its weight in the load, and never counts for more than three planned cycles. A new controller counts as having been idle before it was made.
 - A skipped phase's load fades, and no phase's load counts as more than all of the time.
 - With no load at all, the time above the minimums is shared evenly. Microseconds that don't divide go to the busiest phase, or the first of those that tie.
-- A queue is stalled only while it's being served, by the serving phase's stall time. Its count stands still from the turn's start or its latest change, whichever is later, and that runs during a rest too.
-- An arrival is a change of count, so it puts off a stall. A recount is one only if it gives a different count or ends a loss. Losing a count always is.
+- A queue is stalled only while it's being served, by the serving phase's stall time. It stands still from the turn's start or the latest report that put off a stall, whichever is later, and that runs during a rest too.
+- The first arrival puts off a stall even if the queue has already stalled. A recount that ends a loss always does, even if its count is 1.
 - A stretch of standing still that reaches the stall time isn't used time, even if the queue moves again. A shorter one is, even if a recount then shows that nobody was there.
 - A recount doesn't restart the gap or count toward the pace of departures, and nor do a lost queue's arrivals and departures.
 - A recount's limit of 1,000,000,000 doesn't apply to arrivals, which can take a count past it.

@@ -137,7 +137,9 @@ So **only call `hurry` while few are waiting in all the queues together.** The e
 So a bus can miss its turn, and marking a queue that's being served does nothing. That's why the example calls `hurry` again on each tick until the bus has left, as long as the queues are short.
 
 ## When a detector miscounts or dies
-A missed departure leaves someone in the count for good, so their phase takes all of its time in every cycle. To guard against that, give each phase a `stall_time`. A queue that's being served is stalled while it has someone waiting and its count has stood still for that long in this turn. The turn then ends as if that queue were empty, with the reason `:stalled`.
+A missed departure leaves someone in the count for good, so their phase takes all of its time in every cycle. To guard against that, give each phase a `stall_time`. A queue that's being served is stalled while it has someone waiting and has stood still for that long in this turn. The turn then ends as if that queue were empty, with the reason `:stalled`.
+
+A departure puts off a stall, and so does a recount that changes the count. An arrival only does if it's the queue's first since the turn started, or since one of those. Later arrivals are still counted and still restart the gap, but the queue goes on standing still. So a blocked queue stalls even if people keep joining it.
 
 **A stall time must exceed the slowest real service,** including the first of a turn. Otherwise turns are cut short with people still there, and their work is left out of the load.
 
@@ -215,7 +217,7 @@ These hold for any phases, reports and times. They're about the advice, so they 
 - Only an arrival in a queue that isn't lost restarts the gap.
 
 **Stalled and lost queues**
-- The stall time counts from the turn's start, the count's latest change or the end of a loss, whichever is latest. So reporting the same count again doesn't put off a stall.
+- The stall time counts from the turn's start, a departure, a recount that changes the count or ends a loss, or the first arrival after one of those, whichever is latest. So neither more arrivals nor reporting the same count again puts off a stall.
 - A lost queue's count is 1, and it never stalls. Its turn is never extended, and ends at the first `advance` once its clock has reached the planned time.
 - Unless it's hurried, that turn ends sooner just when the rule for cutting it short says so, going by the controller's record of how long each lost queue has been served. Keeping that record is only tested.
 

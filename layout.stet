@@ -18,8 +18,9 @@ pub data Phase {
   // Whether its changeover to each phase has to pass even if other turns come in between, as it
   // does where traffic is still crossing after the turn.
   must_clear: Bool = false,
-  // A queue is stalled while it has someone waiting and its count has stood still for this long in
-  // this phase's turn. It has to be longer than the slowest real service.
+  // A queue is stalled while it has someone waiting and has stood still for this long in this
+  // phase's turn. Of several arrivals in a row, only the first counts as a move. It has to be
+  // longer than the slowest real service.
   stall_time: Duration? = none,
 }
 

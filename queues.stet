@@ -44,8 +44,11 @@ type Meter {
   departed: Size = 0,
   // How much time it had used by `still_since`.
   busy: Duration = 0s,
-  // When its count last changed, or else when the turn started.
+  // When a stall was last put off, or else when the turn started.
   still_since: Duration = 0s,
+  // Whether that was by an arrival. No more of them can put it off, or a blocked queue that people
+  // keep joining would never stall.
+  was_joined: Bool = false,
 }
 
 fn Queue.is_held_up(self) -> Bool { @waiting > 0 and not @is_served }
@@ -55,7 +58,7 @@ fn Queue.is_lost(self) -> Bool { @loss is not none }
 // Whether it's known to have someone waiting.
 fn Queue.is_busy(self) -> Bool { @waiting > 0 and not @is_lost() }
 
-// When it stalls if its count stands still, or none if it never does.
+// When it stalls if nothing more is reported, or none if it never does.
 fn Queue.stalls_at(self, stall_time: Duration?) -> Duration? {
   if not @is_busy() { return none }
   Duration.checked_from_micros(@meter.still_since.micros() + (try stall_time).micros())
@@ -71,10 +74,11 @@ fn Queue.busy_by(self, stall_time: Duration?, now: Duration) -> Duration {
   @meter.busy + (now - @meter.still_since)
 }
 
-// This has to come just before each change of count, and at no other time.
+// This has to come just before each change of count that puts off a stall, and at no other time.
 fn Queue.run_meter(edit self, stall_time: Duration?, now: Duration) {
   @meter.busy = @busy_by(stall_time, now)
   @meter.still_since = now
+  @meter.was_joined = false
 }
 
 fn Queue.end_turn(edit self, began: Duration, now: Duration) {
@@ -156,8 +160,8 @@ pub fn Queues.last_arrival(self, names: [Text]) -> Duration? {
   names.filter_map(name => @by_name.get(name)?.last_arrival).max()
 }
 
-// When all of the turn's queues are empty or stalled if their counts stand still, or none if they
-// never are.
+// When all of the turn's queues are empty or stalled if nothing more is reported, or none if
+// they never are.
 pub fn Queues.idle_from(self, names: [Text]) -> Duration? {
   claim every now: Duration {
     if now >= 0s {
@@ -230,14 +234,19 @@ pub fn Queues.arrive(edit self, name: Str, now: Duration) fails ReportError {
   claim if fails or (old self).is_lost(name) == true {
     identical(self, old self)
   } else {
-    @differs_by(old self, name, 1) and @still_since(name) == now and @arrived_at(name) == now
+    @differs_by(old self, name, 1)
+      and @still_since(name)
+        == (if (old self).was_joined(name) { (old self).still_since(name) } else { some(now) })
+      and @was_joined(name)
+      and @arrived_at(name) == now
   }
 
   claim @keeps_marks(old self)
 
   edit queue = @by_name.get(name) else fail :unknown_queue(name)
   if queue.is_lost() { return }
-  queue.run_meter(@stall_time, now)
+  if not queue.meter.was_joined { queue.run_meter(@stall_time, now) }
+  queue.meter.was_joined = true
   queue.waiting += 1
   queue.last_arrival = now
   if queue.waiting == 1 and not queue.is_served { @held_up += 1 }
@@ -255,6 +264,7 @@ pub fn Queues.depart(edit self, name: Str, now: Duration) fails ReportError {
   } else {
     @differs_by(old self, name, -1)
       and @still_since(name) == now
+      and not @was_joined(name)
       and @arrived_at(name) == (old self).arrived_at(name)
   }
 
@@ -326,7 +336,7 @@ pub fn Queues.start_turn(edit self, names: [Text], now: Duration, stall_time: Du
     @is_served(name) == ((old self).is_served(name) or names.has(name))
   }
 
-  claim every name in names { @still_since(name) == now }
+  claim every name in names { @still_since(name) == now and not @was_joined(name) }
   claim @keeps_marks(old self)
 
   @stall_time = stall_time
@@ -414,7 +424,11 @@ pub spec fn Queues.still_since(self, name: Str) -> Duration? {
   @by_name.get(name)?.meter.still_since
 }
 
-// It has someone, it isn't lost, and its count has stood still for the stall time.
+pub spec fn Queues.was_joined(self, name: Str) -> Bool {
+  @by_name.get(name) is some(queue) and queue.meter.was_joined
+}
+
+// It has someone, it isn't lost, and it has stood still for the stall time.
 pub spec fn Queues.has_stalled(self, name: Str, now: Duration) -> Bool {
   @has_waiting(name)
     and @is_lost(name) == false
@@ -456,6 +470,8 @@ pub spec fn Queues.differs_only_at(self, before: Queues, name: Str) -> Bool {
   every other: Text {
     @is_served(other) == before.is_served(other)
       and (other == name
-        or (@has_same_reports(before, other) and @still_since(other) == before.still_since(other)))
+        or (@has_same_reports(before, other)
+          and @still_since(other) == before.still_since(other)
+          and @was_joined(other) == before.was_joined(other)))
   }
 }

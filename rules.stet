@@ -54,13 +54,16 @@ spec fn keeps_each_mark(before: Controller, after: Controller) -> Bool {
 }
 
 // A served queue stands still from the call that starts the turn, changes its count or ends its
-// loss, and no other call puts that off.
-spec fn times_each_standstill(before: Controller, after: Controller) -> Bool {
+// loss, and no other call puts that off. Nor does an arrival, if the latest of those was one too.
+spec fn times_each_standstill(before: Controller, after: Controller, is_arrival: Bool) -> Bool {
   every queue: Text {
     if is_watched(after, queue) {
-      stands_still = is_watched(before, queue) and after.waiting(queue) == before.waiting(queue)
+      is_unchanged = is_watched(before, queue) and after.waiting(queue) == before.waiting(queue)
+      was_joined = before.queues.was_joined(queue)
+      stands_still = is_unchanged or (is_arrival and was_joined)
       after.queues.still_since(queue)
-        == if stands_still { before.queues.still_since(queue) } else { some(after.latest_time) }
+          == if stands_still { before.queues.still_since(queue) } else { some(after.latest_time) }
+        and after.queues.was_joined(queue) == if is_unchanged { was_joined } else { is_arrival }
     }
   }
 }

@@ -98,7 +98,9 @@ pub type Controller {
     is_same_stage(old self, self) and is_same_plan(old self, self)
   }
   claim every pub method { keeps_the_clock(old self, self) }
-  claim every pub method { times_each_standstill(old self, self) }
+  claim every pub method except [arrive] {
+    times_each_standstill(old self, self, is_arrival: false)
+  }
   claim every pub method except [arrive] {
     every queue: Text { @queues.arrived_at(queue) == (old @queues).arrived_at(queue) }
   }
@@ -197,6 +199,7 @@ pub fn Controller.arrive(edit self, queue: Str, now: Duration) fails ReportError
   }
 
   claim if succeeds { @latest_time == now }
+  claim times_each_standstill(old self, self, is_arrival: true)
 
   if now < @latest_time { fail :time_went_back }
   was_wanted = @is_wanted_elsewhere()

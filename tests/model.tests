@@ -189,11 +189,14 @@ fn Model.has_caught_up(self, queue: Str, time: Duration) -> Bool {
   percent < 100 and time >= from and served * 100 >= (time - from) * percent
 }
 
-// The positions of this turn's reports that changed a queue's count.
+// The positions of this turn's reports that put off a queue's stall. Those are the ones that
+// changed its count, apart from each arrival that follows another.
 fn Model.changes(self, queue: Str) -> List<Size> {
   var changes = List<Size>()
   for at in @reports_before_turn..@reports.size {
-    if state_in(@reports[..at], queue) != state_in(@reports[..at + 1], queue) { changes.push(at) }
+    if state_in(@reports[..at], queue) == state_in(@reports[..at + 1], queue) { continue }
+    follows_arrival = changes.last() is some(last) and @reports[last].event is :arrive
+    if not (follows_arrival and @reports[at].event is :arrive) { changes.push(at) }
   }
 
   changes

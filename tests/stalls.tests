@@ -41,7 +41,7 @@ test "a missed departure ends the turn as stalled, and the queue keeps its count
   expect second.reason == :thinned_out and second.stalled.is_empty() and second.next == 0
 }
 
-test "each change of count puts off a stall, but the same count again doesn't" {
+test "an arrival and a departure put off a stall, but the same count again doesn't" {
   var bridge = started(east, ["east"])
   expect bridge.advance(23s) == Advice { action: :rest(0), until: none }
   bridge.arrive("east", 100s)

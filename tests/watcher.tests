@@ -35,7 +35,9 @@ type Watcher {
   lost: Set<Text> = Set(),
   shares: Map<Text, Share> = Map(),
   urgent: Set<Text> = Set(),
-  // When each queue's count last changed, and when it last had an arrival.
+  // The queues that have had an arrival since their turn started, and since any other change.
+  joined: Set<Text> = Set(),
+  // When each queue last put off a stall, and when it last had an arrival.
   moved_at: Map<Text, Duration> = Map(),
   arrived_at: Map<Text, Duration> = Map(),
   served: Size? = none,
@@ -79,7 +81,8 @@ fn Watcher.take_step(edit self, step: Step) {
     :arrive(road) => if @is_known(road) {
       @controller.arrive(road.name, @now)
       @waiting.push(road.name)
-      @moved_at[road.name] = @now
+      if not @joined.has(road.name) { @moved_at[road.name] = @now }
+      @joined.add(road.name)
       @arrived_at[road.name] = @now
       @standing = none
     } else {
@@ -89,6 +92,7 @@ fn Watcher.take_step(edit self, step: Step) {
       @controller.depart(road.name, @now)
       _ = @waiting.remove(at)
       @moved_at[road.name] = @now
+      _ = @joined.swap_remove(road.name)
       _ = @turns_missed.swap_remove(road.name)
       if not @waiting.has(road.name) { _ = @urgent.swap_remove(road.name) }
       @standing = none
@@ -161,6 +165,7 @@ fn Watcher.set_count(edit self, queue: Text, count: Count) {
   if count == 0 { _ = @turns_missed.swap_remove(queue) }
   if count == 0 { _ = @urgent.swap_remove(queue) }
   @moved_at[queue] = @now
+  _ = @joined.swap_remove(queue)
   @standing = none
 }
 
@@ -264,6 +269,7 @@ fn Watcher.watch_start(edit self, phase: Size) {
   }
 
   @urgent = @urgent.difference(Set.of(@phases[phase].queues))
+  @joined = Set()
   @served = phase
   @changed_at = @now
 }
