@@ -1,7 +1,7 @@
 # Notes
 
 ## Open questions
-None.
+- Should a lost queue's turn have a limit of its own in an overload? If the assumed and counted loads really total 100% or more, only `longest_cycle` limits it, as with a counted queue. So with `forever`, a queue that's lost at 100% keeps its turn for years, unless it's hurried, recounted or given a lower load.
 
 ## Rules that must always hold
 1. Only one phase is served at a time.

@@ -125,7 +125,7 @@ fn main() {
 
 **Too much hurrying can cause a lasting jam, which traps the buses too.** A hurried turn is short, so more of the time goes on changeovers and the queues grow. Long queues always hold a bus, so if you keep hurrying them, every turn gets only its minimum and they never clear.
 
-So **only call `hurry` while few are waiting in all the queues together.** The example's 20 is a third of the 60 that this bridge can serve in its longest cycle, at one every 2s, which is a good place to start with yours. Hurrying then stops by itself whenever a backlog builds up, however many buses there are. Hurrying each bus just once isn't enough if they come often. A lost queue's count doesn't show its backlog, so hurry sparingly beside one.
+So **only call `hurry` while few are waiting in all the queues together.** The example's 20 is a third of the 60 that this bridge can serve in its longest cycle, at one every 2s, which is a good place to start with yours. Hurrying then stops by itself whenever a backlog builds up, however many buses there are. Hurrying each bus just once can still cause the jam if they come often. A lost queue's count doesn't show its backlog, so hurry sparingly beside one.
 
 **The bus may still have to wait for:**
 - The rest of the current turn's minimum.
@@ -219,7 +219,7 @@ These hold for any phases, reports and times. They're about the advice, so they 
 **Stalled and lost queues**
 - The stall time counts from the turn's start, a departure, a recount that changes the count or ends a loss, or the first arrival after one of those, whichever is latest. So neither more arrivals nor reporting the same count again puts off a stall.
 - A lost queue's count is 1, and it never stalls. Its turn is never extended, and ends at the first `advance` once its clock has reached the planned time.
-- Unless it's hurried, that turn ends sooner just when the rule for cutting it short says so, going by the controller's record of how long each lost queue has been served. Keeping that record is only tested.
+- Unless it's hurried, that turn ends sooner just when the rule for cutting it short says so, going by the controller's record of each lost queue's assumed load and how long it has been served. Keeping that record is only tested.
 
 **Urgent queues**
 - Only `hurry` makes a queue urgent, and only the queue that it names. It changes no count, gap, stall or clock. If the queue is being served or is already urgent, it changes nothing but the time.

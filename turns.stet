@@ -35,7 +35,8 @@ pub type Action =
   | end(Ending)   // Stop serving, and begin the changeover.
 
 // A turn ends as stalled where it would have thinned out if its stalled queues were empty. It ends
-// as hurried where it would have gone on if no queue were urgent.
+// as hurried where it would have gone on if no queue were urgent. A turn with a lost queue can be
+// out of time before its plan says so, once that queue has had its share.
 pub type Reason = thinned_out | out_of_time | stalled | hurried
 
 pub data Ending {
