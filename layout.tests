@@ -1,3 +1,5 @@
+import ./tests/helpers { longest_time }
+
 const east = Phase { queues: ["east"], minimum: 5s, changeover: 4s }
 const west = Phase { queues: ["west"], minimum: 7s, changeover: 3s }
 
@@ -21,8 +23,8 @@ test "the longest cycle may be exactly the shortest, and no less" {
 }
 
 test "times whose sum is beyond any Duration are refused" {
-  longest = (1 << 60) * 1us
-  expect Layout.new([Phase { ..east, minimum: longest }, west], longest) fails :cycle_too_short
+  endless = Phase { ..east, minimum: longest_time }
+  expect Layout.new([endless, west], longest_time) fails :cycle_too_short
 }
 
 test "a phase that makes no sense is refused by its position" {

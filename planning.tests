@@ -1,4 +1,5 @@
 import ./layout { Phase }
+import ./tests/helpers { longest_time }
 
 const east = Phase { queues: ["east"], minimum: 5s, changeover: 4s }
 const west = Phase { queues: ["west"], minimum: 7s, changeover: 4s }
@@ -34,8 +35,7 @@ test "the microseconds that don't divide go to the busiest" {
 }
 
 test "the longest possible times still add up" {
-  longest = (1 << 60) * 1us
-  layout = Layout.new([Phase { ..east, changeover: longest / 2 }, west], longest)
+  layout = Layout.new([Phase { ..east, changeover: longest_time / 2 }, west], longest_time)
   plan = plan_for(layout, [each(0, 1, 999_999, full_load), 0])
   expect plan.turns[0] + plan.turns[1] == plan.cycle - layout.lost_time
 }

@@ -1,20 +1,9 @@
+import ./tests/helpers { end_at, longest_time, started }
+
+// With these, the first turn starts at 4s, and with no load every turn is planned to last 7s.
 const east = Phase { queues: ["east"], minimum: 5s, changeover: 4s }
 const west = Phase { queues: ["west"], minimum: 5s, changeover: 4s }
 const north = Phase { queues: ["north"], minimum: 5s, changeover: 4s }
-
-// The first turn starts at 4s, with one waiting in each of these queues. With changeovers of 4s
-// and minimums of 5s, every turn is planned to last 7s.
-fn started(phases: List<Phase>, waiting: [Str]) -> Controller {
-  var controller = Controller.new(phases, 120s)
-  for queue in waiting { controller.arrive(queue, 0s) }
-  expect controller.advance(4s).action == :start(0)
-  controller
-}
-
-fn Controller.end_at(edit self, now: Duration) -> Ending {
-  :end(ending) = @advance(now).action else panic("the turn didn't end at {now}")
-  ending
-}
 
 // Someone goes straight through without waiting.
 fn Controller.pass(edit self, queue: Str, now: Duration) {
@@ -34,7 +23,7 @@ test "a new controller first waits out the longest changeover into its first pha
 test "a busy turn runs as planned, and a changeover follows it" {
   var bridge = started([east, west], ["east", "west"])
   expect bridge.advance(11s - 1us) == Advice { action: :keep(0), until: 11s }
-  expect bridge.end_at(11s).reason == :out_of_time
+  expect end_at(edit bridge, 11s).reason == :out_of_time
   expect bridge.serving() is none
   expect bridge.advance(15s - 1us) == Advice { action: :wait, until: 15s }
   expect bridge.advance(15s).action == :start(1)
@@ -42,7 +31,7 @@ test "a busy turn runs as planned, and a changeover follows it" {
 
 test "a late call cuts neither the changeover nor the next turn short" {
   var bridge = started([east, west], ["east", "west"])
-  _ = bridge.end_at(1h)
+  _ = end_at(edit bridge, 1h)
   expect bridge.advance(1h) == Advice { action: :wait, until: 1h + 4s }
   expect bridge.advance(2h) == Advice { action: :start(1), until: 2h + 5s }
   expect bridge.advance(2h + 4s).action == :keep(1)
@@ -52,13 +41,13 @@ test "the server rests where it is until someone else is waiting" {
   var bridge = started([east, west], [])
   expect bridge.advance(1h) == Advice { action: :rest(0), until: none }
   bridge.arrive("west", 2h)
-  expect bridge.end_at(2h).next == 1
+  expect end_at(edit bridge, 2h).next == 1
 }
 
 test "an empty phase is skipped, with the changeover for the switch that's really made" {
   slow = Phase { ..east, changeover_to: Map.of_pairs([(2, 30s)]) }
   var junction = started([slow, west, north], ["north"])
-  ending = junction.end_at(20s)
+  ending = end_at(edit junction, 20s)
   expect ending.next == 2 and ending.skipped == [1]
 
   junction.arrive("west", 21s)
@@ -71,7 +60,7 @@ test "a shared queue is no reason to switch, but keeps its other phase from bein
   var junction = started([east, both, north], ["east"])
   expect junction.advance(20s).action == :rest(0)
   junction.arrive("north", 20s)
-  expect junction.end_at(27s).next == 1
+  expect end_at(edit junction, 27s).next == 1
 }
 
 test "a single phase is served for good" {
@@ -118,7 +107,7 @@ test "a turn that runs out of work ends early, but not before its minimum" {
   var bridge = started([east, west], ["east", "west"])
   bridge.depart("east", 5s)
   expect bridge.advance(9s - 1us) == Advice { action: :keep(0), until: 9s }
-  expect bridge.end_at(9s).reason == :thinned_out
+  expect end_at(edit bridge, 9s).reason == :thinned_out
 }
 
 test "each arrival holds an empty turn open for the gap" {
@@ -127,14 +116,14 @@ test "each arrival holds an empty turn open for the gap" {
   expect bridge.advance(8s) == Advice { action: :keep(0), until: 10s }
   bridge.pass("east", 8.5s)
   expect bridge.advance(10s) == Advice { action: :keep(0), until: 10.5s }
-  expect bridge.end_at(10.5s).reason == :thinned_out
+  expect end_at(edit bridge, 10.5s).reason == :thinned_out
 }
 
 test "steady arrivals can't hold a turn past its time" {
   var bridge = started([Phase { ..east, gap: 1h }, west], ["west"])
   bridge.pass("east", 10s)
   expect bridge.advance(10s) == Advice { action: :keep(0), until: 11s }
-  expect bridge.end_at(11s).reason == :out_of_time
+  expect end_at(edit bridge, 11s).reason == :out_of_time
 }
 
 test "a turn hasn't thinned out while any of its queues has someone waiting" {
@@ -145,18 +134,18 @@ test "a turn hasn't thinned out while any of its queues has someone waiting" {
 test "the end of a turn says how fully it was used" {
   var bridge = started([east, west], ["east", "west", "west", "west"])
   bridge.depart("east", 6s)
-  expect bridge.end_at(9s).usage == Usage { planned: 7s, length: 5s, used: 2s, needed: 2s }
+  expect end_at(edit bridge, 9s).usage == Usage { planned: 7s, length: 5s, used: 2s, needed: 2s }
 
   expect bridge.advance(13s).action == :start(1)
   bridge.arrive("east", 13s)
   bridge.depart("west", 20s)
-  expect bridge.end_at(22s).usage == Usage { planned: 7s, length: 9s, used: 9s, needed: 27s }
+  expect end_at(edit bridge, 22s).usage == Usage { planned: 7s, length: 9s, used: 9s, needed: 27s }
 }
 
 test "the plan changes between cycles, in favor of the phase that ran out of time" {
   var bridge = started([east, west], ["east", "east", "west"])
   bridge.depart("east", 11s)
-  _ = bridge.end_at(11s)
+  _ = end_at(edit bridge, 11s)
   expect bridge.plan.turns == [7s, 7s]
 
   // It needed all of the first 11s, which are averaged with three idle cycles of 22s.
@@ -164,70 +153,69 @@ test "the plan changes between cycles, in favor of the phase that ran out of tim
 
   expect bridge.advance(15s).action == :start(1)
   bridge.depart("west", 15s)
-  _ = bridge.end_at(20s)
+  _ = end_at(edit bridge, 20s)
   expect bridge.plan.cycle.ms() == 25_666
   expect bridge.plan.turns.map(turn => turn.ms()) == [12_666, 5_000]
 }
 
 test "a new cycle is planned even if the first phase is skipped" {
   var junction = started([east, west, north], ["north"])
-  _ = junction.end_at(9s)
+  _ = end_at(edit junction, 9s)
   expect junction.advance(13s).action == :start(2)
   junction.arrive("west", 13s)
   expect junction.plan.turns == [7s, 7s, 7s]
 
-  expect junction.end_at(1m).skipped == [0]
+  expect end_at(edit junction, 1m).skipped == [0]
   expect junction.plan.turns[..2] == [5s, 5s] and junction.plan.turns[2] > 7s
 }
 
 test "a phase's load fades while it's being skipped" {
   var junction = started([east, west, north], ["east", "west"])
   junction.depart("east", 9s)
-  _ = junction.end_at(9s)
+  _ = end_at(edit junction, 9s)
   before = junction.histories[0].load
   expect junction.advance(13s).action == :start(1)
   junction.arrive("north", 13s)
-  _ = junction.end_at(1m)
+  _ = end_at(edit junction, 1m)
   expect junction.advance(2m).action == :start(2)
-  expect junction.end_at(3m).skipped == [0]
+  expect end_at(edit junction, 3m).skipped == [0]
   expect 0 < junction.histories[0].load < before / 2
 }
 
 test "a busy turn is extended by the time that the others left unused, once" {
   var junction = started([east, west, north], ["west", "north"])
-  expect junction.end_at(9s).reason == :thinned_out
+  expect end_at(edit junction, 9s).reason == :thinned_out
   expect junction.advance(13s).action == :start(1)
   expect junction.advance(19s) == Advice { action: :keep(1), until: 20s }
   expect junction.advance(20s) == Advice { action: :extend(1), until: 22s }
-  expect junction.end_at(22s).reason == :out_of_time
+  expect end_at(edit junction, 22s).reason == :out_of_time
 
   expect junction.advance(26s).action == :start(2)
-  expect junction.end_at(33s).reason == :out_of_time
+  expect end_at(edit junction, 33s).reason == :out_of_time
 }
 
 test "an extension after a rest goes by the turn's clock" {
   var bridge = started([east, west], ["west"])
-  expect bridge.end_at(9s).reason == :thinned_out
+  expect end_at(edit bridge, 9s).reason == :thinned_out
   expect bridge.advance(13s).action == :start(1)
   bridge.arrive("east", 1h)
   expect bridge.advance(1h + 7s) == Advice { action: :extend(1), until: 1h + 9s }
-  expect bridge.end_at(1h + 9s).reason == :out_of_time
+  expect end_at(edit bridge, 1h + 9s).reason == :out_of_time
 }
 
 test "a skipped turn's time can be spent too, until the arrivals thin out" {
   var junction = started([east, west, north], ["east", "north"])
-  expect junction.end_at(11s).skipped == [1]
+  expect end_at(edit junction, 11s).skipped == [1]
   expect junction.advance(15s).action == :start(2)
   expect junction.advance(22s) == Advice { action: :extend(2), until: 29s }
   junction.depart("north", 25s)
-  expect junction.end_at(25s).reason == :thinned_out
+  expect end_at(edit junction, 25s).reason == :thinned_out
 }
 
 test "a changeover isn't cut short even at the last time that there is" {
-  last = (1 << 60) * 1us
   var bridge = started([east, west], ["east", "west"])
-  _ = bridge.end_at(last - 1s)
-  expect bridge.advance(last).action == :wait
+  _ = end_at(edit bridge, longest_time - 1s)
+  expect bridge.advance(longest_time).action == :wait
 }
 
 test "a changeover of no time still takes a call to end and a call to start" {
@@ -238,25 +226,25 @@ test "a changeover of no time still takes a call to end and a call to start" {
 }
 
 test "a gap that never runs out leaves a turn to end when its time is up" {
-  var bridge = started([Phase { ..east, gap: (1 << 60) * 1us }, west], ["west"])
+  var bridge = started([Phase { ..east, gap: longest_time }, west], ["west"])
   bridge.pass("east", 5s)
   expect bridge.advance(10s) == Advice { action: :keep(0), until: 11s }
-  expect bridge.end_at(11s).reason == :out_of_time
+  expect end_at(edit bridge, 11s).reason == :out_of_time
 }
 
 test "a turn that thins out just as its time is up counts as thinned out" {
   var bridge = started([east, west], ["east", "west"])
   bridge.depart("east", 11s)
-  expect bridge.end_at(11s).reason == :thinned_out
+  expect end_at(edit bridge, 11s).reason == :thinned_out
 }
 
 test "a turn can be measured and a cycle planned after thousands of years" {
-  late = (1 << 59) * 1us
-  var bridge = started([east, west], ["east", "east", "east", "west"])
-  expect bridge.end_at(late).usage.needed == (1 << 60) * 1us
+  late = longest_time / 2
+  var bridge = started([east, west], ["east", "east", "east", "west"], longest_cycle: 120s)
+  expect end_at(edit bridge, late).usage.needed == longest_time
   expect bridge.advance(late + 4s).action == :start(1)
   bridge.depart("west", late + 4s)
-  expect bridge.end_at(late + 9s).next == 0
+  expect end_at(edit bridge, late + 9s).next == 0
   expect bridge.plan.turns == [107s, 5s]
 }
 
@@ -265,7 +253,7 @@ test "a thousand phases can be skipped at once" {
   var machine = Controller.new(phases, 24h)
   machine.arrive("1001", 0s)
   expect machine.advance(4s).action == :start(0)
-  expect machine.end_at(9s).skipped == List.filled_by(1000, at => Size(at + 1))
+  expect end_at(edit machine, 9s).skipped == List.filled_by(1000, at => Size(at + 1))
 }
 
 test "many busy queues don't make each call slow, even if another phase shares them" {
@@ -283,7 +271,7 @@ test "many queues can be recounted, lost and listed as stalled at once" {
     machine.recount(name, 1_000_000_000, 5s)
   }
 
-  ending = machine.end_at(9s)
+  ending = end_at(edit machine, 9s)
   expect ending.reason == :stalled and ending.stalled == names
 }
 

@@ -1,3 +1,5 @@
+import ./tests/helpers { longest_time }
+
 expect time_to_clear(10s, 5, 0) == 10s
 expect time_to_clear(10s, 5, 3) == 16s
 expect time_to_clear(10s, 0, 3) == 30s
@@ -7,7 +9,7 @@ expect time_to_clear(1000h, 1_000_000, 1_000_000) == 2000h
 
 expect share_of(65.5s, 20) == 13.1s
 expect share_of(199us, 1) == 1us
-expect share_of((1 << 60) * 1us, 50) == (1 << 59) * 1us
+expect share_of(longest_time, 50) == longest_time / 2
 
 expect Usage { planned: 10s, length: 10s, used: 10s, needed: 15s }.saturation() == 1.5
 
@@ -21,6 +23,5 @@ test "a rest adds to the time that saturation is measured against" {
 }
 
 test "a backlog too large to time needs the longest time that there is" {
-  longest = (1 << 60) * 1us
-  expect time_to_clear(1000h, each(0, 1), 1 << 50) == longest
+  expect time_to_clear(1000h, each(0, 1), 1 << 50) == longest_time
 }

@@ -1,6 +1,7 @@
 // Checks that a marked phase gets to clear, whatever turns come after its own.
 
 import turns { Advice, Controller, Phase }
+import ./helpers { longest_time }
 
 const a = Phase { queues: ["a"], minimum: 10s, changeover: 5s }
 const b = Phase { queues: ["b"], minimum: 7s, changeover: 5s }
@@ -10,8 +11,8 @@ fn marked(phase: Phase, to: Int, time: Duration) -> Phase {
   Phase { ..phase, changeover_to: Map.of_pairs([(to, time)]), must_clear: true }
 }
 
-// Ends a turn, and returns when the next is due to start.
-fn end_at(edit junction: Controller, now: Duration) -> Duration? {
+// Ends a turn at this time, and returns when the next is due to start.
+fn next_start_from(edit junction: Controller, now: Duration) -> Duration? {
   advice = junction.advance(now)
   expect advice.action is :end(_)
   advice.until
@@ -22,7 +23,7 @@ fn serving_b(phases: List<Phase>) -> Controller {
   var junction = Controller.new(phases, 120s)
   expect junction.advance(5s).action == :start(0)
   for queue in ["b", "c"] { junction.arrive(queue, 6s) }
-  expect end_at(edit junction, 15s) == 20s
+  expect next_start_from(edit junction, 15s) == 20s
   expect junction.advance(20s).action == :start(1)
   junction.depart("b", 21s)
   junction
@@ -30,20 +31,20 @@ fn serving_b(phases: List<Phase>) -> Controller {
 
 test "a marked phase's changeover has to pass, even with a turn in between" {
   var junction = serving_b([marked(a, 2, 40s), b, c])
-  expect end_at(edit junction, 27s) == 55s
+  expect next_start_from(edit junction, 27s) == 55s
   expect junction.advance(each(32s, 55s - 1us)) == Advice { action: :wait, until: 55s }
   expect junction.advance(55s).action == :start(2)
 }
 
 test "an unmarked phase's changeover only applies to the very next turn" {
   var junction = serving_b([Phase { ..a, changeover_to: Map.of_pairs([(2, 40s)]) }, b, c])
-  expect end_at(edit junction, 27s) == 32s
+  expect next_start_from(edit junction, 27s) == 32s
   expect junction.advance(32s).action == :start(2)
 }
 
 test "a skip doesn't start a marked phase's clearing again" {
   var junction = serving_b([marked(a, 2, 40s), b, c])
-  _ = end_at(edit junction, 27s)
+  _ = next_start_from(edit junction, 27s)
   expect junction.advance(55s).action == :start(2)
   junction.depart("c", 56s)
   junction.arrive("b", 57s)
@@ -51,14 +52,14 @@ test "a skip doesn't start a marked phase's clearing again" {
   expect junction.advance(67s).action == :start(1)
   junction.depart("b", 68s)
   junction.arrive("c", 68s)
-  expect end_at(edit junction, 74s) == 79s
+  expect next_start_from(edit junction, 74s) == 79s
 }
 
 test "a new controller counts a marked phase as having ended a turn at time zero" {
   var junction = Controller.new([a, b, marked(c, 1, 30s)], 120s)
   expect junction.advance(5s).action == :start(0)
   junction.arrive("b", 6s)
-  expect end_at(edit junction, 15s) == 30s
+  expect next_start_from(edit junction, 15s) == 30s
   expect junction.advance(30s).action == :start(1)
 }
 
@@ -66,11 +67,11 @@ test "a marked phase's plain changeover counts too, but not for its own next tur
   slow = Phase { ..marked(a, 1, 5s), changeover: 40s }
   var junction = serving_b([slow, b, c])
   var emptied = copy junction
-  expect end_at(edit junction, 27s) == 55s
+  expect next_start_from(edit junction, 27s) == 55s
 
   emptied.depart("c", 21s)
   emptied.arrive("a", 21s)
-  expect end_at(edit emptied, 27s) == 32s
+  expect next_start_from(edit emptied, 27s) == 32s
 }
 
 test "clearing never shortens a changeover, and has no bearing on the plan or who is next" {
@@ -84,8 +85,7 @@ test "clearing never shortens a changeover, and has no bearing on the plan or wh
 }
 
 test "clearing isn't cut short even at the last time that there is" {
-  last = (1 << 60) * 1us
-  var junction = serving_b([marked(a, 2, last), b, c])
-  expect end_at(edit junction, 27s) == last
-  expect junction.advance(last).action == :wait
+  var junction = serving_b([marked(a, 2, longest_time), b, c])
+  expect next_start_from(edit junction, 27s) == longest_time
+  expect junction.advance(longest_time).action == :wait
 }

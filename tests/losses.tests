@@ -1,9 +1,11 @@
-// Checks lost queues on README.md's bridge. Each turn is planned for 15.5s, and east starts at 15s.
+// Checks lost queues on README.md's bridge, with a stall time. Each turn is planned for 15.5s, and
+// east starts at 15s.
 
-import turns { Advice, Controller, Ending, Phase, Usage }
+import turns { Advice, Controller, Phase, Usage }
+import ./helpers { end_at }
 
-const east = Phase { queues: ["east"], minimum: 8s, changeover: 15s, gap: 3s, stall_time: 5s }
-const west = Phase { ..east, queues: ["west"] }
+const east = Phase { ..helpers.east, stall_time: 5s }
+const west = Phase { ..helpers.west, stall_time: 5s }
 
 // West has been lost from the start, and its turn has been keeping someone in east waiting since
 // 50s.
@@ -22,11 +24,6 @@ fn serving_lost_west() -> Controller {
   bridge.arrive("east", 50s)
   expect bridge.advance(50s) == Advice { action: :keep(1), until: 65.5s }
   bridge
-}
-
-fn end_at(edit bridge: Controller, now: Duration) -> Ending {
-  :end(ending) = bridge.advance(now).action else panic("the turn didn't end at {now}")
-  ending
 }
 
 test "a lost queue's turn runs just as planned, and has needed its assumed share" {

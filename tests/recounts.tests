@@ -1,30 +1,14 @@
 // Checks recounts on README.md's bridge. Each turn is planned for 15.5s, and east starts at 15s.
 
-import turns { Advice, Controller, Ending, Phase, Usage }
-
-const phases: List<Phase> = [
-  Phase { queues: ["east"], minimum: 8s, changeover: 15s, gap: 3s },
-  Phase { queues: ["west"], minimum: 8s, changeover: 15s, gap: 3s },
-]
-
-fn started(waiting: [Str]) -> Controller {
-  var bridge = Controller.new(phases, 150s)
-  for queue in waiting { bridge.arrive(queue, 5s) }
-  expect bridge.advance(15s).action == :start(0)
-  bridge
-}
+import turns { Advice, Controller, Usage }
+import ./helpers { east, end_at, started, west }
 
 // One of east's two has departed, and one is waiting in west.
 fn under_way() -> Controller {
-  var bridge = started(["east", "east", "west"])
+  var bridge = started([east, west], ["east", "east", "west"])
   bridge.depart("east", 19s)
   expect bridge.advance(19s) == Advice { action: :keep(0), until: 30.5s }
   bridge
-}
-
-fn end_at(edit bridge: Controller, now: Duration) -> Ending {
-  :end(ending) = bridge.advance(now).action else panic("the turn didn't end at {now}")
-  ending
 }
 
 test "a recount to zero lets the turn thin out, and the time already measured stands" {
@@ -36,7 +20,7 @@ test "a recount to zero lets the turn thin out, and the time already measured st
 }
 
 test "a queue that's recounted away has needed what it used, even if nobody departed" {
-  var bridge = started(["east", "east", "west"])
+  var bridge = started([east, west], ["east", "east", "west"])
   bridge.recount("east", 0, 17s)
   ending = end_at(edit bridge, 23s)
   expect ending.usage.used == 2s and ending.usage.needed == 2s
@@ -54,7 +38,7 @@ test "those that a recount finds are timed at the pace of the real departures" {
 }
 
 test "a recount that fills or empties a queue starts or stops the turn's clock" {
-  var bridge = started([])
+  var bridge = started([east, west], [])
   bridge.recount("east", 3, 600s)
   expect bridge.advance(600s).action == :rest(0)
   bridge.recount("west", 2, 601s)
@@ -66,7 +50,7 @@ test "a recount that fills or empties a queue starts or stops the turn's clock" 
 }
 
 test "a recount doesn't restart the gap" {
-  var bridge = started(["west"])
+  var bridge = started([east, west], ["west"])
   bridge.recount("east", 3, 22s)
   bridge.recount("east", 0, 22s)
   expect end_at(edit bridge, 23s).reason == :thinned_out
@@ -81,7 +65,7 @@ test "a recount doesn't redirect a changeover, even if it empties the next phase
 }
 
 test "a recount is refused for its time, then its queue, then its number, and changes nothing" {
-  var bridge = started(["east"])
+  var bridge = started([east, west], ["east"])
   _ = bridge.advance(20s)
   expect bridge.recount("north", -1, 19s) fails :time_went_back
   expect bridge.recount("north", -1, 30s) fails :unknown_queue("north")
@@ -92,7 +76,7 @@ test "a recount is refused for its time, then its queue, then its number, and ch
 }
 
 test "arrivals can take a count past the largest recount" {
-  var bridge = started([])
+  var bridge = started([east, west], [])
   bridge.recount("west", 1_000_000_000, 20s)
   bridge.arrive("west", 20s)
   expect bridge.waiting("west") == 1_000_000_001

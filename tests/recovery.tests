@@ -1,6 +1,7 @@
 // Checks that real waits return to normal after a rush beside a lost queue.
 
-import ./roads { Roads, headway, phase_of }
+import ./helpers { phase_of }
+import ./roads { Roads, headway }
 
 type Percent = Int where 0 <= it <= 35
 type Minutes = Int where 0 <= it <= 20

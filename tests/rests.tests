@@ -1,29 +1,14 @@
 // Checks that a rest doesn't use up a turn, on README.md's bridge. Each turn is planned for 15.5s.
 
-import turns { Advice, Controller, Ending, Phase, Usage }
-
-const phases: List<Phase> = [
-  Phase { queues: ["east"], minimum: 8s, changeover: 15s, gap: 3s },
-  Phase { queues: ["west"], minimum: 8s, changeover: 15s, gap: 3s },
-]
-
-fn started() -> Controller {
-  var bridge = Controller.new(phases, 150s)
-  expect bridge.advance(15s).action == :start(0)
-  bridge
-}
+import turns { Advice, Controller, Usage }
+import ./helpers { east, end_at, started, west }
 
 // East fills up after a long rest, and then someone comes to west.
 fn just_filled() -> Controller {
-  var bridge = started()
+  var bridge = started([east, west], [])
   for _ in 0..3 { bridge.arrive("east", 600s) }
   bridge.arrive("west", 601s)
   bridge
-}
-
-fn end_at(edit bridge: Controller, now: Duration) -> Ending {
-  :end(ending) = bridge.advance(now).action else panic("the turn didn't end at {now}")
-  ending
 }
 
 test "a phase that fills up after a rest gets all of its planned time" {
@@ -75,7 +60,7 @@ test "the clock runs on if the first to wait leaves after another has come" {
 }
 
 test "the clock starts with the turn if someone is already waiting" {
-  var bridge = Controller.new(phases, 150s)
+  var bridge = Controller.new([east, west], 150s)
   for queue in ["east", "west"] { bridge.arrive(queue, 5s) }
   expect bridge.advance(15s).action == :start(0)
 
@@ -85,7 +70,7 @@ test "the clock starts with the turn if someone is already waiting" {
 }
 
 test "the minimum counts from the turn's start, and not by its clock" {
-  var bridge = started()
+  var bridge = started([east, west], [])
   bridge.arrive("west", 20s)
   expect bridge.advance(20s) == Advice { action: :keep(0), until: 23s }
   expect end_at(edit bridge, 23s).reason == :thinned_out

@@ -1,14 +1,10 @@
 // Roads that follow a Controller's advice a second at a time, for tests that measure real waits.
 
 import turns { Controller, Phase }
+import ./helpers { east, west }
 
 // A green light lets one vehicle leave each of its roads this often.
 pub const headway = 2s
-
-// A phase that's timed as on README.md's bridge.
-pub fn phase_of(take queues: List<Text>) -> Phase {
-  Phase { queues, minimum: 8s, changeover: 15s, gap: 3s, must_clear: true }
-}
 
 data Vehicle { arrived: Duration, is_bus: Bool }
 
@@ -32,7 +28,7 @@ pub fn Roads.new(phases: List<Phase>, longest_cycle: Duration = 150s) -> Roads {
 }
 
 pub fn Roads.bridge(longest_cycle: Duration = 150s) -> Roads {
-  Roads.new([phase_of(["east"]), phase_of(["west"])], longest_cycle)
+  Roads.new([east, west], longest_cycle)
 }
 
 pub fn Roads.arrive(edit self, road: Str, is_bus: Bool = false) {

@@ -2,7 +2,8 @@
 // move in its own phase, and nobody comes to side.
 
 import turns { Advice, Controller }
-import ./roads { Roads, phase_of }
+import ./helpers { phase_of }
+import ./roads { Roads }
 
 test "a queue that's blocked in a phase that lists it doesn't end that phase's rest" {
   var first = phase_of(["ahead", "turn"])

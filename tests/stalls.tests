@@ -1,6 +1,7 @@
 // Checks stalls on README.md's bridge. Each turn is planned for 15.5s, and east starts at 15s.
 
-import turns { Advice, Controller, Ending, Phase, Usage }
+import turns { Advice, Controller, Phase, Usage }
+import ./helpers { end_at, longest_time, started }
 import ./roads { Roads }
 
 type Seconds = Int where 1 <= it <= 9
@@ -8,24 +9,11 @@ type Seconds = Int where 1 <= it <= 9
 // What can be reported while nobody leaves a queue.
 type Blocked = arrive | same_recount | hurry | advance
 
-const east = Phase { queues: ["east"], minimum: 8s, changeover: 15s, gap: 3s, stall_time: 5s }
-const west = Phase { ..east, queues: ["west"] }
-
-// The first phase has just started, with one arrival at 5s for each name in `waiting`.
-fn started(first: Phase, waiting: [Str]) -> Controller {
-  var bridge = Controller.new([first, west], 150s)
-  for queue in waiting { bridge.arrive(queue, 5s) }
-  expect bridge.advance(15s) == Advice { action: :start(0), until: 23s }
-  bridge
-}
-
-fn end_at(edit bridge: Controller, now: Duration) -> Ending {
-  :end(ending) = bridge.advance(now).action else panic("the turn didn't end at {now}")
-  ending
-}
+const east = Phase { ..helpers.east, stall_time: 5s }
+const west = Phase { ..helpers.west, stall_time: 5s }
 
 test "a missed departure ends the turn as stalled, and the queue keeps its count and its turns" {
-  var bridge = started(east, ["east", "east", "west"])
+  var bridge = started([east, west], ["east", "east", "west"])
   bridge.depart("east", 19s)
   expect bridge.advance(19s) == Advice { action: :keep(0), until: 24s }
 
@@ -42,7 +30,7 @@ test "a missed departure ends the turn as stalled, and the queue keeps its count
 }
 
 test "an arrival and a departure put off a stall, but the same count again doesn't" {
-  var bridge = started(east, ["east"])
+  var bridge = started([east, west], ["east"])
   expect bridge.advance(23s) == Advice { action: :rest(0), until: none }
   bridge.arrive("east", 100s)
   expect bridge.advance(100s).action == :rest(0)
@@ -59,13 +47,13 @@ test "an arrival and a departure put off a stall, but the same count again doesn
 }
 
 test "a recount that gives a different count puts off a stall" {
-  var bridge = started(east, ["east", "west"])
+  var bridge = started([east, west], ["east", "west"])
   bridge.recount("east", 2, 22s)
   expect bridge.advance(23s) == Advice { action: :keep(0), until: 27s }
 }
 
 test "a stalled turn gets its minimum and its gap" {
-  var bridge = started(Phase { ..east, stall_time: 1s }, ["east", "west"])
+  var bridge = started([Phase { ..east, stall_time: 1s }, west], ["east", "west"])
   expect bridge.advance(20s) == Advice { action: :keep(0), until: 23s }
   bridge.arrive("east", 22s)
   expect bridge.advance(23s) == Advice { action: :keep(0), until: 25s }
@@ -73,14 +61,14 @@ test "a stalled turn gets its minimum and its gap" {
 }
 
 test "a stalled turn rests until someone else is waiting" {
-  var bridge = started(east, ["east"])
+  var bridge = started([east, west], ["east"])
   expect bridge.advance(1h) == Advice { action: :rest(0), until: none }
   bridge.arrive("west", 2h)
   expect end_at(edit bridge, 2h).reason == :stalled
 }
 
 test "a turn that stalls just as its time is up counts as stalled" {
-  var bridge = started(Phase { ..east, stall_time: 15.5s }, ["east", "west"])
+  var bridge = started([Phase { ..east, stall_time: 15.5s }, west], ["east", "west"])
   expect bridge.advance(23s) == Advice { action: :keep(0), until: 30.5s }
   expect end_at(edit bridge, 30.5s).reason == :stalled
 }
@@ -98,8 +86,10 @@ test "a shared queue stalls afresh in each turn, by the serving phase's stall ti
 }
 
 test "a turn that runs out of time lists its stalled queues, and doesn't measure them" {
-  var bridge =
-    started(Phase { ..east, queues: ["n", "s"] }, ["n", "s", "s", "s", "s", "s", "s", "west"])
+  var bridge = started(
+    [Phase { ..east, queues: ["n", "s"] }, west],
+    ["n", "s", "s", "s", "s", "s", "s", "west"],
+  )
   for now in [19s, 23s, 27s] {
     bridge.depart("s", now)
     expect bridge.advance(now).action == :keep(0)
@@ -111,14 +101,14 @@ test "a turn that runs out of time lists its stalled queues, and doesn't measure
 }
 
 test "stalled queues are listed once each, in the phase's order" {
-  var bridge = started(Phase { ..east, queues: ["s", "e", "n", "s"] }, ["n", "s", "west"])
+  var bridge = started([Phase { ..east, queues: ["s", "e", "n", "s"] }, west], ["n", "s", "west"])
   expect end_at(edit bridge, 1m).stalled == ["s", "n"]
   expect bridge.waiting("n") == 1 and bridge.waiting("s") == 1
 }
 
 test "a stretch that reaches the stall time isn't used, even if the queue moves again" {
   (moved, used) = each((20s, 2s), (20s - 1us, 7s - 1us))
-  var bridge = started(east, ["east", "east", "west"])
+  var bridge = started([east, west], ["east", "east", "west"])
   bridge.depart("east", moved)
   bridge.depart("east", moved + 2s)
 
@@ -128,18 +118,19 @@ test "a stretch that reaches the stall time isn't used, even if the queue moves 
 }
 
 test "a stall time that never runs out doesn't stall a queue at the last time that there is" {
-  last = (1 << 60) * 1us
-  var machine =
-    Controller.new([Phase { ..east, stall_time: last }, Phase { ..west, changeover: 0s }], 150s)
+  var machine = Controller.new(
+    [Phase { ..east, stall_time: longest_time }, Phase { ..west, changeover: 0s }],
+    150s,
+  )
   expect machine.advance(0s).action == :start(0)
   for queue in ["east", "west"] { machine.arrive(queue, 1us) }
 
-  ending = end_at(edit machine, last)
+  ending = end_at(edit machine, longest_time)
   expect ending.reason == :out_of_time and ending.stalled.is_empty()
 }
 
 test "only a queue's first arrival in a turn puts off a stall, but later ones restart the gap" {
-  var bridge = started(east, ["east", "west"])
+  var bridge = started([east, west], ["east", "west"])
   for now in [19s, 22s] { bridge.arrive("east", now) }
   expect bridge.advance(23s) == Advice { action: :keep(0), until: 25s }
 
@@ -149,7 +140,7 @@ test "only a queue's first arrival in a turn puts off a stall, but later ones re
 }
 
 test "after a departure or a recount, one more arrival puts off a stall" {
-  var bridge = started(east, ["east", "west"])
+  var bridge = started([east, west], ["east", "west"])
   bridge.arrive("east", 19s)
   if each(false, true) { bridge.depart("east", 21s) } else { bridge.recount("east", 4, 21s) }
   bridge.arrive("east", 22s)
@@ -160,7 +151,7 @@ test "after a departure or a recount, one more arrival puts off a stall" {
 }
 
 test "a queue that stalled during a rest is only given one more chance by arrivals" {
-  var bridge = started(east, ["east"])
+  var bridge = started([east, west], ["east"])
   bridge.arrive("east", 100s)
   bridge.arrive("west", 101s)
   expect bridge.advance(101s) == Advice { action: :keep(0), until: 105s }
@@ -192,7 +183,7 @@ test "arrivals alone can't keep a queue from stalling, or make it look busy" (
   steps: List<(Seconds, Blocked)>,
 ) {
   stall_time = stall_seconds * 1s
-  var bridge = started(Phase { ..east, stall_time }, [])
+  var bridge = started([Phase { ..east, stall_time }, west], [])
   if was_waiting { bridge.recount("east", 1, 15s) }
   first = 15s + first_after * 1s
   bridge.arrive("east", first)

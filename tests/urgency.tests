@@ -1,30 +1,16 @@
 // Checks urgent queues on README.md's bridge. Each turn is planned for 15.5s, and east starts at
 // 15s.
 
-import turns { Advice, Controller, Ending, Phase, Usage }
+import turns { Advice, Controller, Phase, Usage }
+import ./helpers { east, end_at, phase_of, started, west }
 
-const east = Phase { queues: ["east"], minimum: 8s, changeover: 15s, gap: 3s, must_clear: true }
-const west = Phase { ..east, queues: ["west"] }
-const mid = Phase { ..east, queues: ["mid"] }
-
-// East starts at 15s, with one waiting in each of these queues since 5s.
-fn started(phases: List<Phase>, waiting: [Str]) -> Controller {
-  var controller = Controller.new(phases, 150s)
-  for queue in waiting { controller.arrive(queue, 5s) }
-  expect controller.advance(15s).action == :start(0)
-  controller
-}
+const mid = phase_of(["mid"])
 
 // By 23s, two of east's four have departed, and one is waiting in west.
 fn busy_bridge() -> Controller {
   var bridge = started([east, west], ["east", "east", "east", "east", "west"])
   for time in [19s, 23s] { bridge.depart("east", time) }
   bridge
-}
-
-fn end_at(edit bridge: Controller, now: Duration) -> Ending {
-  :end(ending) = bridge.advance(now).action else panic("the turn didn't end at {now}")
-  ending
 }
 
 test "marking a queue that's being served changes nothing but the time" {
