@@ -232,6 +232,24 @@ test "a gap that never runs out leaves a turn to end when its time is up" {
   expect end_at(edit bridge, 11s).reason == :out_of_time
 }
 
+test "a turn gets its minimum even at the last time that there is" {
+  var bridge = Controller.new([east, west], 120s)
+  bridge.arrive("west", 0s)
+  if each(false, true) { bridge.hurry("west", 0s) }
+  expect bridge.advance(longest_time - 1s).action == :start(0)
+  expect bridge.advance(longest_time) == Advice { action: :keep(0), until: longest_time }
+}
+
+test "any gap is over once a turn has lasted the longest time that there is" {
+  (start, reason) = each((0s, Reason.thinned_out), (1us, Reason.out_of_time))
+  var machine =
+    Controller.new([Phase { ..east, gap: longest_time }, Phase { ..west, changeover: 0s }], 120s)
+  expect machine.advance(start).action == :start(0)
+  machine.arrive("west", 1s)
+  machine.pass("east", 1s)
+  expect end_at(edit machine, longest_time).reason == reason
+}
+
 test "a turn that thins out just as its time is up counts as thinned out" {
   var bridge = started([east, west], ["east", "west"])
   bridge.depart("east", 11s)

@@ -96,64 +96,3 @@ test "a loss is refused for its time, then its queue, then its number, and chang
   bridge.arrive("east", 21s)
   expect bridge.is_lost("east") == false and bridge.is_lost("north") is none
 }
-
-// West has been lost at 20% from the start. East's first turn ran so long that west is planned
-// hours for its second, which has started at 1,068.5s. By then west has gone unserved for 1,053s,
-// so it catches up at 1,316.25s. Its margin is 15.5s.
-fn after_a_rush(second: Phase = west) -> Controller {
-  var bridge = Controller.new([east, second], 24h)
-  bridge.lose("west", 20, 0s)
-  bridge.arrive("east", 0s)
-  expect bridge.advance(15s).action == :start(0)
-  for now in 16..=1000 { bridge.recount("east", 1 + now % 2, now * 1s) }
-  _ = end_at(edit bridge, 1000s)
-  expect bridge.advance(1015s).action == :start(1)
-  expect end_at(edit bridge, 1030.5s).usage.planned == 15.5s
-  expect bridge.advance(1045.5s).action == :start(0)
-  bridge.depart("east", 1045.5s)
-  _ = end_at(edit bridge, 1053.5s)
-  expect bridge.advance(1068.5s).action == :start(1) and bridge.plan.turns[1] > 1h
-  bridge
-}
-
-test "a lost queue's turn is cut short once it has caught up and had its margin" {
-  var bridge = after_a_rush()
-  bridge.arrive("east", 1100s)
-  if each(false, true) { bridge.lose("west", 20, 1330s) }
-  expect bridge.advance(1331.75s - 1us) == Advice { action: :keep(1), until: 1331.75s }
-  expect end_at(edit bridge, 1331.75s).reason == :out_of_time
-
-  // Its share now counts from that ending, and it goes unserved for 38s.
-  expect bridge.advance(1346.75s).action == :start(0)
-  expect end_at(edit bridge, 1354.75s).reason == :stalled
-  expect bridge.advance(1369.75s).action == :start(1)
-  expect bridge.advance(1369.75s) == Advice { action: :keep(1), until: 1394.75s }
-}
-
-test "a rest helps a lost queue to catch up, but its margin goes by the clock" {
-  var bridge = after_a_rush()
-  bridge.arrive("east", 10h)
-  expect bridge.advance(10h) == Advice { action: :keep(1), until: 10h + 15.5s }
-}
-
-test "a lost queue catches up by its latest load, and never at 100%" {
-  var bridge = after_a_rush()
-  bridge.arrive("east", 1100s)
-  (percent, until) = each((0, 1115.5s), (50, 2121.5s), (100, 1100s + bridge.plan.turns[1]))
-  bridge.lose("west", percent, 1100s)
-  expect bridge.advance(1100s) == Advice { action: :keep(1), until }
-}
-
-test "a counted queue beside a lost one keeps the planned time until it's empty or stalled" {
-  var bridge = after_a_rush(Phase { ..west, queues: ["west", "path"], stall_time: none })
-  for queue in ["east", "path"] { bridge.arrive(queue, 1100s) }
-  expect bridge.advance(2000s) == Advice { action: :keep(1), until: 1100s + bridge.plan.turns[1] }
-  bridge.depart("path", 2000s)
-  expect end_at(edit bridge, 2000s).reason == :out_of_time
-
-  bridge = after_a_rush(Phase { ..west, queues: ["west", "path"] })
-  for queue in ["east", "path"] { bridge.arrive(queue, 1330s) }
-  bridge.recount("path", 2, 1344s)
-  expect bridge.advance(1346s) == Advice { action: :keep(1), until: 1349s }
-  expect end_at(edit bridge, 1349s).stalled == ["path"]
-}

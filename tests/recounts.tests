@@ -49,6 +49,16 @@ test "a recount that fills or empties a queue starts or stops the turn's clock" 
   expect bridge.advance(610s) == Advice { action: :rest(0), until: none }
 }
 
+test "a count that flickers to 0 starts the turn's clock again" {
+  (flickers, until) = each((true, 40.5s), (false, 30.5s))
+  var bridge = Controller.new([east, west], 150s)
+  for queue in ["east", "west"] { bridge.arrive(queue, 5s) }
+  expect bridge.advance(15s).action == :start(0)
+  if flickers { bridge.recount("west", 0, 25s) }
+  bridge.recount("west", 1, 25s)
+  expect bridge.advance(25s) == Advice { action: :keep(0), until }
+}
+
 test "a recount doesn't restart the gap" {
   var bridge = started([east, west], ["west"])
   bridge.recount("east", 3, 22s)
