@@ -51,6 +51,7 @@ type Meter {
   was_joined: Bool = false,
 }
 
+// Someone is held up if they're waiting in a queue that isn't being served.
 fn Queue.is_held_up(self) -> Bool { @waiting > 0 and not @is_served }
 
 fn Queue.is_lost(self) -> Bool { @loss is not none }
@@ -76,12 +77,58 @@ fn Queue.busy_by(self, stall_time: Duration?, now: Duration) -> Duration {
 
 // This has to come just before each change of count that puts off a stall, and at no other time.
 fn Queue.run_meter(edit self, stall_time: Duration?, now: Duration) {
-  @meter.busy = @busy_by(stall_time, now)
+  if @is_served { @meter.busy = @busy_by(stall_time, now) }  // Only its own turn is measured.
   @meter.still_since = now
   @meter.was_joined = false
 }
 
-fn Queue.end_turn(edit self, began: Duration, now: Duration) {
+// The count is now known to be this, which puts off a stall. An empty queue is never urgent.
+inline fn Queue.set_count(edit self, count: Size, stall_time: Duration?, now: Duration) {
+  @run_meter(stall_time, now)
+  if count == 0 { @is_urgent = false }
+  @loss = none
+  @waiting = count
+}
+
+inline fn Queue.arrive(edit self, stall_time: Duration?, now: Duration) {
+  proved require not @is_lost()
+
+  if not @meter.was_joined { @run_meter(stall_time, now) }
+  @meter.was_joined = true
+  @waiting += 1
+  @last_arrival = now
+}
+
+inline fn Queue.depart(edit self, stall_time: Duration?, now: Duration) {
+  proved require @is_busy()
+
+  @set_count(@waiting - 1, stall_time, now)
+  @meter.departed += 1
+}
+
+inline fn Queue.lose(edit self, load: Percent, stall_time: Duration?, now: Duration) {
+  if edit @loss is some(loss) {
+    loss.load = load
+  } else {
+    @run_meter(stall_time, now)
+    @waiting = 1
+    @loss = Loss { load, since: now }
+  }
+}
+
+inline fn Queue.hurry(edit self) {
+  proved require @is_held_up()
+
+  @is_urgent = true
+}
+
+inline fn Queue.start_turn(edit self, now: Duration) {
+  @is_urgent = false
+  @is_served = true
+  @meter = Meter { still_since: now }
+}
+
+inline fn Queue.end_turn(edit self, began: Duration, now: Duration) {
   claim identical(self, Queue { ..old self, is_served: false, loss: @loss })
   claim @is_lost() == (old self).is_lost()
 
@@ -89,20 +136,44 @@ fn Queue.end_turn(edit self, began: Duration, now: Duration) {
   @is_served = false
 }
 
+// How many queues are in each state that advice depends on, so that a call needn't look at each.
+type Totals { held_up: Int = 0, lost_in_turn: Int = 0, urgent: Int = 0 }
+
+// Every change to a queue has to be made through this, which keeps the totals right. It's inlined,
+// along with the changes and the reports that make them, since a report only takes nanoseconds.
+inline fn Totals.track(edit self, edit queue: Queue, change: fn(edit Queue)) {
+  @add(queue, -1)
+  change(edit queue)
+  @add(queue, 1)
+}
+
+inline fn Totals.add(edit self, queue: Queue, amount: Int) {
+  if queue.is_served {
+    if queue.is_lost() { @lost_in_turn += amount }
+  } else if queue.is_held_up() {
+    @held_up += amount
+    if queue.is_urgent { @urgent += amount }
+  }
+}
+
+spec fn Totals.are_right(self, by_name: Map<Text, Queue>) -> Bool {
+  @held_up == by_name.values().count(queue => queue.is_held_up())
+    and @lost_in_turn == by_name.values().count(queue => queue.is_served and queue.is_lost())
+    and @urgent == by_name.values().count(queue => queue.is_urgent)
+}
+
+// Finds a queue by a name that comes from a phase, and not from a report.
+fn known_queue(by_name: Map<Text, Queue>, name: Str) -> edit Queue {
+  by_name.get(name) else panic("every phase's queues are known")
+}
+
 pub type Queues {
   by_name: Map<Text, Queue>,
-  // How many queues are held up. It's kept so that a report needn't look at every queue.
-  held_up: Size = 0,
-  // How many of those that are being served are lost, so that advice needn't look at each.
-  lost_in_turn: Size = 0,
-  // How many are urgent, for the same reason. None of those is being served.
-  urgent: Size = 0,
+  totals: Totals = Totals {},
   // That of the latest turn to start.
   pub readonly stall_time: Duration? = none,
 }
-  claim @held_up == @by_name.values().count(queue => queue.is_held_up())
-  claim @lost_in_turn == @by_name.values().count(queue => queue.is_served and queue.is_lost())
-  claim @urgent == @by_name.values().count(queue => queue.is_urgent)
+  claim @totals.are_right(@by_name)
   claim if @stall_time is some(time) { time > 0s }
 
 pub fn Queues.new(names: [Text]) -> Queues {
@@ -133,20 +204,19 @@ pub fn Queues.is_urgent(self, name: Str) -> Bool? { @by_name.get(name)?.is_urgen
 pub fn Queues.is_any_lost_in_turn(self) -> Bool {
   claim result == any name: Text { @is_served(name) and @is_lost(name) == true }
 
-  @lost_in_turn > 0
+  @totals.lost_in_turn > 0
 }
 
 pub fn Queues.is_any_urgent(self) -> Bool {
   claim result == any name: Text { @is_urgent(name) == true }
 
-  @urgent > 0
+  @totals.urgent > 0
 }
 
-// Whether someone is waiting in a queue that isn't being served.
 pub fn Queues.is_any_held_up(self) -> Bool {
   claim result == any name: Text { @has_waiting(name) and not @is_served(name) }
 
-  @held_up > 0
+  @totals.held_up > 0
 }
 
 // When someone last joined any of these queues, or none if nobody ever has.
@@ -172,7 +242,7 @@ pub fn Queues.idle_from(self, names: [Text]) -> Duration? {
 
   var time = 0s
   for name in names {
-    queue = @by_name.get(name) else panic("every phase's queues are known")
+    queue = known_queue(@by_name, name)
     if queue.waiting > 0 { time = max(time, try queue.stalls_at(@stall_time)) }
   }
 
@@ -196,7 +266,7 @@ pub fn Queues.caught_up_from(self, names: [Text], began: Duration, margin: Durat
 
   var time = 0s
   for name in names {
-    queue = @by_name.get(name) else panic("every phase's queues are known")
+    queue = known_queue(@by_name, name)
     if queue.loss is some(loss) {
       caught_up = try loss.catches_up_at(began)
       time = max(time, try Duration.checked_from_micros(caught_up.micros() + margin.micros()))
@@ -222,14 +292,14 @@ pub fn Queues.stalled(self, names: [Text], now: Duration) -> List<Text> {
       stalled.has(other) == (names[..at].has(other) and @has_stalled(other, now))
     }
 
-    queue = @by_name.get(name) else panic("every phase's queues are known")
+    queue = known_queue(@by_name, name)
     if queue.is_stalled(@stall_time, now) { stalled.add(name) }
   }
 
   stalled.keys()
 }
 
-pub fn Queues.arrive(edit self, name: Str, now: Duration) fails ReportError {
+pub inline fn Queues.arrive(edit self, name: Str, now: Duration) fails ReportError {
   claim if (old self).waiting(name) is none { fails :unknown_queue(_) } else { succeeds }
   claim if fails or (old self).is_lost(name) == true {
     identical(self, old self)
@@ -245,14 +315,10 @@ pub fn Queues.arrive(edit self, name: Str, now: Duration) fails ReportError {
 
   edit queue = @by_name.get(name) else fail :unknown_queue(name)
   if queue.is_lost() { return }
-  if not queue.meter.was_joined { queue.run_meter(@stall_time, now) }
-  queue.meter.was_joined = true
-  queue.waiting += 1
-  queue.last_arrival = now
-  if queue.waiting == 1 and not queue.is_served { @held_up += 1 }
+  @totals.track(edit queue, changed => changed.arrive(@stall_time, now))
 }
 
-pub fn Queues.depart(edit self, name: Str, now: Duration) fails ReportError {
+pub inline fn Queues.depart(edit self, name: Str, now: Duration) fails ReportError {
   claim match (old self).waiting(name) {
     none => fails :unknown_queue(_)
     some(0) => fails :nobody_waiting(_)
@@ -273,56 +339,29 @@ pub fn Queues.depart(edit self, name: Str, now: Duration) fails ReportError {
   edit queue = @by_name.get(name) else fail :unknown_queue(name)
   if queue.is_lost() { return }
   if queue.waiting == 0 { fail :nobody_waiting(name) }
-  queue.run_meter(@stall_time, now)
-  if queue.waiting == 1 and queue.is_urgent {
-    queue.is_urgent = false
-    @urgent -= 1
-  }
-
-  queue.waiting -= 1
-  queue.meter.departed += 1
-  if queue.waiting == 0 and not queue.is_served { @held_up -= 1 }
+  @totals.track(edit queue, changed => changed.depart(@stall_time, now))
 }
 
-pub fn Queues.recount(edit self, name: Str, count: Int, now: Duration) fails ReportError {
+pub inline fn Queues.recount(edit self, name: Str, count: Int, now: Duration) fails ReportError {
   edit queue = @by_name.get(name) else fail :unknown_queue(name)
   if not (0 <= count <= largest_recount) { fail :count_out_of_range(count) }
 
   // The same count again isn't a change, so it doesn't put off a stall.
   if count == queue.waiting and not queue.is_lost() { return }
-  queue.run_meter(@stall_time, now)
-  if queue.is_held_up() { @held_up -= 1 }
-  if queue.is_served and queue.is_lost() { @lost_in_turn -= 1 }
-  if count == 0 and queue.is_urgent {
-    queue.is_urgent = false
-    @urgent -= 1
-  }
-
-  queue.loss = none
-  queue.waiting = count
-  if queue.is_held_up() { @held_up += 1 }
+  @totals.track(edit queue, changed => changed.set_count(count, @stall_time, now))
 }
 
-pub fn Queues.lose(edit self, name: Str, percent: Int, now: Duration) fails ReportError {
+pub inline fn Queues.lose(edit self, name: Str, percent: Int, now: Duration) fails ReportError {
   edit queue = @by_name.get(name) else fail :unknown_queue(name)
   load = Percent.of(percent) else fail :load_out_of_range(percent)
-  queue.run_meter(@stall_time, now)
-  if queue.waiting == 0 and not queue.is_served { @held_up += 1 }
-  if queue.is_served and not queue.is_lost() { @lost_in_turn += 1 }
-  queue.waiting = 1
-  if edit queue.loss is some(loss) {
-    loss.load = load
-  } else {
-    queue.loss = Loss { load, since: now }
-  }
+  @totals.track(edit queue, changed => changed.lose(load, @stall_time, now))
 }
 
-pub fn Queues.hurry(edit self, name: Str) fails ReportError {
+pub inline fn Queues.hurry(edit self, name: Str) fails ReportError {
   edit queue = @by_name.get(name) else fail :unknown_queue(name)
   if queue.waiting == 0 { fail :nobody_waiting(name) }
   if queue.is_served or queue.is_urgent { return }
-  queue.is_urgent = true
-  @urgent += 1
+  @totals.track(edit queue, changed => changed.hurry())
 }
 
 // Starts serving these queues, and measuring them.
@@ -343,17 +382,9 @@ pub fn Queues.start_turn(edit self, names: [Text], now: Duration, stall_time: Du
   for name in names {
     invariant every other: Text { @has_same_reports(old self, other) }
     invariant @keeps_marks(old self)
-    invariant @held_up == @by_name.values().count(queue => queue.is_held_up())
-    invariant @lost_in_turn == @by_name.values().count(queue => queue.is_served and queue.is_lost())
-    invariant @urgent == @by_name.values().count(queue => queue.is_urgent)
+    invariant @totals.are_right(@by_name)
 
-    edit queue = @by_name.get(name) else panic("every phase's queues are known")
-    if queue.is_held_up() { @held_up -= 1 }
-    if queue.is_lost() and not queue.is_served { @lost_in_turn += 1 }
-    if queue.is_urgent { @urgent -= 1 }
-    queue.is_urgent = false
-    queue.is_served = true
-    queue.meter = Meter { still_since: now }
+    @totals.track(edit known_queue(edit @by_name, name), changed => changed.start_turn(now))
   }
 }
 
@@ -376,10 +407,7 @@ pub fn Queues.end_turn(edit self, names: [Text], began: Duration, now: Duration)
 
     invariant @keeps_marks(old self)
 
-    edit queue = @by_name.get(name) else panic("every phase's queues are known")
-    if queue.is_served and queue.waiting > 0 { @held_up += 1 }
-    if queue.is_served and queue.is_lost() { @lost_in_turn -= 1 }
-    queue.end_turn(began, now)
+    @totals.track(edit known_queue(edit @by_name, name), changed => changed.end_turn(began, now))
   }
 }
 
@@ -396,7 +424,7 @@ pub fn Queues.measure(
 
   var used = 0s, needed = 0s
   for name in names {
-    queue = @by_name.get(name) else panic("every phase's queues are known")
+    queue = known_queue(@by_name, name)
     busy = queue.busy_by(@stall_time, now)
     used = max(used, busy)
     needed = max(
