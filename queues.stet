@@ -230,28 +230,9 @@ pub fn Queues.last_arrival(self, names: [Text]) -> Duration? {
   names.filter_map(name => @by_name.get(name)?.last_arrival).max()
 }
 
-// When all of the turn's queues are empty or stalled if nothing more is reported, or none if
-// they never are.
-pub fn Queues.idle_from(self, names: [Text]) -> Duration? {
-  claim every now: Duration {
-    if now >= 0s {
-      (result is some(from) and from <= now)
-        == every name in names { not @has_waiting(name) or @has_stalled(name, now) }
-    }
-  }
-
-  var time = 0s
-  for name in names {
-    queue = known_queue(@by_name, name)
-    if queue.waiting > 0 { time = max(time, try queue.stalls_at(@stall_time)) }
-  }
-
-  time
-}
-
-// When each of the turn's lost queues has been caught up for the margin, and each of its others is
-// empty or stalled, if nothing more is reported. It's none if that never happens.
-pub fn Queues.caught_up_from(self, names: [Text], began: Duration, margin: Duration) -> Duration? {
+// When each of the turn's queues is empty or stalled, or else is lost and has been caught up for
+// the margin, if nothing more is reported. It's none if that never happens.
+pub fn Queues.done_from(self, names: [Text], began: Duration, margin: Duration) -> Duration? {
   require began >= 0s and margin >= 0s
 
   claim every now: Duration {
@@ -267,10 +248,11 @@ pub fn Queues.caught_up_from(self, names: [Text], began: Duration, margin: Durat
   var time = 0s
   for name in names {
     queue = known_queue(@by_name, name)
+    if queue.waiting == 0 { continue }
     if queue.loss is some(loss) {
       caught_up = try loss.catches_up_at(began)
       time = max(time, try Duration.checked_from_micros(caught_up.micros() + margin.micros()))
-    } else if queue.waiting > 0 {
+    } else {
       time = max(time, try queue.stalls_at(@stall_time))
     }
   }

@@ -365,71 +365,85 @@ fn Controller.advance_turn(edit self) -> Advice {
 
   if not @is_wanted_elsewhere() { return Advice { action: :rest(@phase), until: none } }
 
-  planned = @plan.turns[@phase]
-  longest = if @queues.is_any_lost_in_turn() {
-    min(planned, @catches_up_after() else planned)
-  } else {
-    min(planned + spare_time(@histories, @phase), @plan.cycle)
-  }
-
-  thins_out = @thins_out_after()
-  if thins_out is some(length) and @elapsed() >= length {
+  // If several reasons apply, the ending gives the first.
+  spent_in = @spent_in()
+  if is_due(spent_in) {
     return @end_turn(if @has_waiting(@layout.phases[@phase]) { :stalled } else { :thinned_out })
   }
 
-  if @clock() >= longest { return @end_turn(:out_of_time) }
+  time_up_in = @time_up_in()
+  if is_due(time_up_in) { return @end_turn(:out_of_time) }
 
-  // This comes after the other reasons, since a turn that would end anyway isn't hurried.
-  if @queues.is_any_urgent() {
-    minimum = @layout.phases[@phase].minimum
-    if @elapsed() >= minimum { return @end_turn(:hurried) }
-    return Advice { action: :keep(@phase), until: @stage_began + minimum }
-  }
+  hurried_in = @hurried_in()
+  if is_due(hurried_in) { return @end_turn(:hurried) }
 
-  (action, limit) = if @clock() < planned {
-    (Action.keep(@phase), min(planned, longest))
-  } else {
-    (Action.extend(@phase), longest)
-  }
-
-  runs_out = @clock_began + limit
   Advice {
-    action,
-    until: if thins_out is some(length) { min(runs_out, @stage_began + length) } else { runs_out },
+    action: if @clock() < @plan.turns[@phase] { :keep(@phase) } else { :extend(@phase) },
+    until: @latest_time + sooner(sooner(time_up_in, spent_in), hurried_in),
   }
 }
 
-// How long the turn is worth keeping if nothing more is reported, or none while it has someone to
-// serve in a queue that won't stall.
-fn Controller.thins_out_after(self) -> Duration? {
+// Each method here whose name ends in `_in` gives the time from now until something is due, if
+// nothing more is reported, or none if it never is. Unlike the time at which it's due, that always
+// fits in a Duration.
+fn is_due(time_left: Duration?) -> Bool { time_left is some(time) and time <= 0s }
+
+fn sooner(time_left: Duration, other: Duration?) -> Duration {
+  if other is some(time) { min(time_left, time) } else { time_left }
+}
+
+// A turn is spent once it has had its minimum and its gap, and its queues are empty or stalled.
+fn Controller.spent_in(self) -> Duration? {
   proved require @stage is :turn
 
-  claim (result is some(length) and @elapsed() >= length) == is_spent(self, @latest_time)
+  claim (result is some(time) and time <= 0s) == is_spent(self, @latest_time)
 
+  if @queues.is_any_lost_in_turn() { return none }
   phase = @layout.phases[@phase]
-  idle_from = try @queues.idle_from(phase.queues)
-  length = max(phase.minimum, idle_from - @stage_began)
-  last_arrival = @queues.last_arrival(phase.queues) else return length
-  max(length, last_arrival - @stage_began + phase.gap)
+  time_left = max(try @queues_done_in(margin: 0s), @minimum_in())
+  last_arrival = @queues.last_arrival(phase.queues) else return time_left
+  max(time_left, last_arrival - @stage_began + phase.gap - @elapsed())
 }
 
-// How long a turn with a lost queue is worth keeping by its clock if nothing more is reported, or
-// none if there's no end to that. It can't thin out, and its plan may be for a rush that's over.
-// The margin is the phase's part of the slack in Webster's cycle. The gap has no say, or a trickle
-// in a counted queue could hold all of the time that was planned for the lost one.
-fn Controller.catches_up_after(self) -> Duration? {
+// The time that's left of the plan, or once that's over, of the extension. A turn with a lost queue
+// is never extended, and may be cut short.
+fn Controller.time_up_in(self) -> Duration {
+  proved require @stage is :turn
+
+  planned = @plan.turns[@phase]
+  plan_left = planned - @clock()
+  if @queues.is_any_lost_in_turn() { return sooner(plan_left, @cut_short_in()) }
+  if plan_left > 0s { return plan_left }
+  min(planned + spare_time(@histories, @phase), @plan.cycle) - @clock()
+}
+
+// A turn with a lost queue can't thin out, and its plan may be for a rush that's over. The margin
+// is the phase's part of the slack in Webster's cycle. The gap has no say, or a trickle in a
+// counted queue could hold all of the time that was planned for the lost one.
+fn Controller.cut_short_in(self) -> Duration? {
   proved require @stage is :turn
 
   claim if has_lost_queue(self, @layout.phases[@phase]) {
-    (result is some(length) and @clock() >= length) == is_cut_short(self, @latest_time)
+    (result is some(time) and time <= 0s) == is_cut_short(self, @latest_time)
   }
 
-  claim if result is some(length) { length >= @layout.phases[@phase].minimum }
+  claim if result is some(time) { time >= @layout.phases[@phase].minimum - @clock() }
 
-  phase = @layout.phases[@phase]
-  margin = phase.minimum + @layout.changeovers[@phase] / 2
-  caught_up = try @queues.caught_up_from(phase.queues, @stage_began, margin)
-  max(margin, caught_up - @clock_began)
+  margin = @layout.phases[@phase].minimum + @layout.changeovers[@phase] / 2
+  max(try @queues_done_in(margin), margin - @clock())
+}
+
+fn Controller.hurried_in(self) -> Duration? {
+  if @queues.is_any_urgent() { @minimum_in() } else { none }
+}
+
+fn Controller.minimum_in(self) -> Duration { @layout.phases[@phase].minimum - @elapsed() }
+
+fn Controller.queues_done_in(self, margin: Duration) -> Duration? {
+  proved require margin >= 0s
+
+  done_from = try @queues.done_from(@layout.phases[@phase].queues, @stage_began, margin)
+  done_from - @latest_time
 }
 
 fn Controller.end_turn(edit self, reason: Reason) -> Advice {
