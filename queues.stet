@@ -213,7 +213,7 @@ pub fn Queues.is_any_urgent(self) -> Bool {
   @totals.urgent > 0
 }
 
-pub fn Queues.is_any_held_up(self) -> Bool {
+pub fn Queues.is_anyone_held_up(self) -> Bool {
   claim result == any name: Text { @has_waiting(name) and not @is_served(name) }
 
   @totals.held_up > 0

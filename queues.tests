@@ -44,23 +44,23 @@ test "a queue is held up while it has someone and the turn doesn't serve it" {
   queues.arrive("east", 0s)
   queues.start_turn(["east", "east"], 0s)
   queues.arrive("east", 1s)
-  expect not queues.is_any_held_up()
+  expect not queues.is_anyone_held_up()
 
   for name in ["west", "west", "north"] { queues.arrive(name, 2s) }
   for name in ["west", "north", "west"] {
-    expect queues.is_any_held_up()
+    expect queues.is_anyone_held_up()
     queues.depart(name, 3s)
   }
 
-  expect not queues.is_any_held_up()
+  expect not queues.is_anyone_held_up()
   queues.end_turn(["east", "east"], 0s, 3s)
   queues.start_turn(["west"], 4s)
   for _ in 0..2 {
-    expect queues.is_any_held_up()
+    expect queues.is_anyone_held_up()
     queues.depart("east", 5s)
   }
 
-  expect not queues.is_any_held_up()
+  expect not queues.is_anyone_held_up()
 }
 
 test "a refusal says why" {

@@ -114,7 +114,7 @@ spec fn is_cut_short(controller: Controller, now: Duration) -> Bool {
     }
 }
 
-// A turn's clock starts from zero in the call that leaves it keeping someone waiting, and runs on
+// A turn's clock starts from zero in the call that leaves it holding someone up, and runs on
 // for as long as it does.
 spec fn keeps_the_clock(before: Controller, after: Controller) -> Bool {
   if not is_clock_running(after) { return true }
@@ -122,7 +122,7 @@ spec fn keeps_the_clock(before: Controller, after: Controller) -> Bool {
 }
 
 spec fn is_clock_running(controller: Controller) -> Bool {
-  controller.stage is :turn and keeps_someone_waiting(controller)
+  controller.stage is :turn and holds_someone_up(controller)
 }
 
 // A phase's time is noted in the call that stops serving it, and in no other.
@@ -164,7 +164,7 @@ spec fn follows_the_rules(
     }
     :turn => match action {
       :wait | :start(_) => false
-      :rest(phase) => phase == before.phase and stays and not keeps_someone_waiting(before)
+      :rest(phase) => phase == before.phase and stays and not holds_someone_up(before)
       // A turn's clock can't outlast the cycle.
       :keep(phase) | :extend(phase) => {
         phase == before.phase and stays and clock < before.plan.cycle.micros()
@@ -248,14 +248,13 @@ spec fn is_truthful(controller: Controller, now: Duration, action: Action) -> Bo
   phase = controller.layout.phases[controller.phase]
   match action {
     :wait | :start(_) | :rest(_) => true
-    :keep(_) =>
-      keeps_someone_waiting(controller) and not is_overtime and not is_spent(controller, now)
-    :extend(_) => keeps_someone_waiting(controller)
+    :keep(_) => holds_someone_up(controller) and not is_overtime and not is_spent(controller, now)
+    :extend(_) => holds_someone_up(controller)
       and is_overtime
       and not is_spent(controller, now)
       and not has_lost_queue(controller, phase)
       and not holds_up_urgent_queue(controller)
-    :end(ending) => keeps_someone_waiting(controller)
+    :end(ending) => holds_someone_up(controller)
       and describes_the_turn(controller, now, ending.usage)
       and lists_the_stalled(controller, now, ending.stalled)
       and match ending.reason {
@@ -280,7 +279,7 @@ spec fn describes_the_turn(controller: Controller, now: Duration, usage: Usage) 
 
 // A caller who sleeps until `until` is woken as a changeover ends, and before a turn's clock
 // outlasts the cycle. If the turn holds up an urgent queue, it's woken as the minimum ends. Only a
-// rest, which keeps nobody waiting, lets it sleep for good.
+// rest, which holds nobody up, lets it sleep for good.
 spec fn wakes_in_time(after: Controller, advice: Advice) -> Bool {
   until = advice.until else return advice.action is :rest(_)
   match after.stage {
@@ -300,7 +299,7 @@ spec fn does_no_harm(before: Controller, after: Controller) -> Bool {
   }
 }
 
-// After a request for advice, nobody is left waiting on a turn that's spent, or on a lost queue
+// After a request for advice, nobody is held up by a turn that's spent, or on a lost queue
 // that has had its planned time or its share, and no urgent queue on a turn that has had its
 // minimum. That covers a turn that has only just started.
 spec fn wastes_no_time(controller: Controller) -> Bool {
@@ -335,7 +334,7 @@ spec fn keeps_its_place(before: Controller, after: Controller, phase: Int) -> Bo
     or steps_between(after.phase, phase, count) < steps_between(before.phase, phase, count)
 }
 
-spec fn keeps_someone_waiting(controller: Controller) -> Bool {
+spec fn holds_someone_up(controller: Controller) -> Bool {
   phases = controller.layout.phases
   any phase in phases {
     any queue in phase.queues {

@@ -2,6 +2,9 @@
 //
 // Report each arrival and departure to a Controller, and call `advance` to learn what to do. It
 // never reads a clock: each call takes `now`, the time since the controller was made.
+//
+// Someone is held up if they're waiting in a queue that the current turn can't serve. A turn's
+// clock runs while anyone is.
 
 pub module
 
@@ -31,7 +34,7 @@ pub type Action =
   | start(Size)   // Start this phase's turn.
   | keep(Size)    // Keep serving it, within its planned turn.
   | extend(Size)  // Keep serving it past that, on time that the others left unused.
-  | rest(Size)    // Keep serving it, since nobody else is waiting.
+  | rest(Size)    // Keep serving it, since nobody is held up.
   | end(Ending)   // Stop serving, and begin the changeover.
 
 // A turn ends as stalled where it would have thinned out if its stalled queues were empty. It ends
@@ -65,7 +68,7 @@ pub type Controller {
   phase: Size,
   stage: Stage,
   stage_began: Duration,
-  // When the turn's clock last started. It runs while someone is waiting whom the turn can't serve.
+  // When the turn's clock last started.
   clock_began: Duration,
   latest_time: Duration,
 }
@@ -202,11 +205,7 @@ pub fn Controller.arrive(edit self, queue: Str, now: Duration) fails ReportError
   claim if succeeds { @latest_time == now }
   claim times_each_standstill(old self, self, is_arrival: true)
 
-  if now < @latest_time { fail :time_went_back }
-  was_wanted = @is_wanted_elsewhere()
-  @queues.arrive(queue, now)
-  if not was_wanted and @is_wanted_elsewhere() { @clock_began = now }
-  @latest_time = now
+  @report(now, queues => queues.arrive(queue, now))
 }
 
 // Reports that someone has left a queue. It needn't be that queue's turn, since they may have given
@@ -232,9 +231,7 @@ pub fn Controller.depart(edit self, queue: Str, now: Duration) fails ReportError
 
   claim if succeeds { @latest_time == now }
 
-  if now < @latest_time { fail :time_went_back }
-  @queues.depart(queue, now)
-  @latest_time = now
+  @report(now, queues => queues.depart(queue, now))
 }
 
 // Reports a queue's true count, from 0 to 1,000,000,000. It's neither an arrival nor a departure,
@@ -259,11 +256,7 @@ pub fn Controller.recount(edit self, queue: Str, count: Int, now: Duration) fail
       and @latest_time == now
   }
 
-  if now < @latest_time { fail :time_went_back }
-  was_wanted = @is_wanted_elsewhere()
-  @queues.recount(queue, count, now)
-  if not was_wanted and @is_wanted_elsewhere() { @clock_began = now }
-  @latest_time = now
+  @report(now, queues => queues.recount(queue, count, now))
 }
 
 // Reports that a queue's count is lost, with the share of all time to assume that it needs, from 0
@@ -283,11 +276,7 @@ pub fn Controller.lose(edit self, queue: Str, percent: Int, now: Duration) fails
   claim if fails { identical(self, old self) } else { leaves_other_queues(old self, self, queue) }
   claim if succeeds { @is_lost(queue) == true and @latest_time == now }
 
-  if now < @latest_time { fail :time_went_back }
-  was_wanted = @is_wanted_elsewhere()
-  @queues.lose(queue, percent, now)
-  if not was_wanted and @is_wanted_elsewhere() { @clock_began = now }
-  @latest_time = now
+  @report(now, queues => queues.lose(queue, percent, now))
 }
 
 // Marks a queue that has someone waiting as urgent, unless it's being served. It stays so until a
@@ -313,8 +302,16 @@ pub fn Controller.hurry(edit self, queue: Str, now: Duration) fails ReportError 
     marks_one_queue(old self, self, queue) and @latest_time == now
   }
 
+  @report(now, queues => queues.hurry(queue))
+}
+
+// Makes a report, and starts the turn's clock if it's the first to leave someone held up.
+inline fn Controller.report(edit self, now: Duration, change: fn(edit Queues) fails ReportError)
+    fails ReportError {
   if now < @latest_time { fail :time_went_back }
-  @queues.hurry(queue)
+  was_anyone_held_up = @is_anyone_held_up()
+  change(edit @queues)
+  if not was_anyone_held_up and @is_anyone_held_up() { @clock_began = now }
   @latest_time = now
 }
 
@@ -363,7 +360,7 @@ fn Controller.advance_turn(edit self) -> Advice {
   claim @stage is :changeover(_) or identical(@queues, old @queues)
   claim keeps_each_mark(old self, self)
 
-  if not @is_wanted_elsewhere() { return Advice { action: :rest(@phase), until: none } }
+  if not @is_anyone_held_up() { return Advice { action: :rest(@phase), until: none } }
 
   // If several reasons apply, the ending gives the first.
   spent_in = @spent_in()
@@ -447,7 +444,7 @@ fn Controller.queues_done_in(self, margin: Duration) -> Duration? {
 }
 
 fn Controller.end_turn(edit self, reason: Reason) -> Advice {
-  proved require @stage is :turn and keeps_someone_waiting(self)
+  proved require @stage is :turn and holds_someone_up(self)
 
   claim never panics
   claim result.action is :end(ending)
@@ -461,7 +458,7 @@ fn Controller.end_turn(edit self, reason: Reason) -> Advice {
   claim keeps_each_mark(old self, self)
 
   is_waiting = @layout.phases.map(phase => @has_waiting(phase))
-  choice = choose_next(is_waiting, @phase) else panic("a turn only ends if someone else is waiting")
+  choice = choose_next(is_waiting, @phase) else panic("a turn only ends if someone is held up")
   ending = Ending {
     phase: @phase,
     reason,
@@ -530,10 +527,10 @@ fn Controller.has_waiting(self, phase: Phase) -> Bool {
   phase.queues.any(name => @queues.has_waiting(name))
 }
 
-// Whether someone is waiting whom the current phase can't serve. Switching for someone that it
-// shares with another phase would only lose time.
-fn Controller.is_wanted_elsewhere(self) -> Bool {
-  claim if @stage is :turn { result == keeps_someone_waiting(self) }
+// Someone in a queue that this phase shares with another isn't held up, since switching for them
+// would only lose time.
+fn Controller.is_anyone_held_up(self) -> Bool {
+  claim if @stage is :turn { result == holds_someone_up(self) }
 
-  @queues.is_any_held_up()
+  @queues.is_anyone_held_up()
 }

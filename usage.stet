@@ -9,7 +9,7 @@ pub data Usage {
   // How long the turn really lasted.
   length: Duration,
   // The time from its start to its clock's latest start. The clock only runs while someone is
-  // waiting whom the turn can't serve.
+  // held up, in a queue that the turn can't serve.
   rested: Duration = 0s,
   // How much of its length its busiest queue had someone waiting, apart from time spent lost and
   // any stretch of standing still that reached the stall time.

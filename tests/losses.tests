@@ -7,8 +7,7 @@ import ./helpers { end_at }
 const east = Phase { ..helpers.east, stall_time: 5s }
 const west = Phase { ..helpers.west, stall_time: 5s }
 
-// West has been lost from the start, and its turn has been keeping someone in east waiting since
-// 50s.
+// West has been lost from the start, and its turn has been holding up someone in east since 50s.
 fn serving_lost_west() -> Controller {
   var bridge = Controller.new([east, west], 150s)
   bridge.lose("west", 20, 0s)

@@ -45,7 +45,7 @@ type Watcher {
   changed_at: Duration = 0s,
   // When each phase that has had a turn last ended one.
   ended_at: Map<Int, Duration> = Map(),
-  // Since when the turn has been keeping someone waiting, without a break.
+  // Since when the turn has been holding someone up, without a break.
   held_since: Duration? = none,
   // The latest advice, unless there's been a report since.
   standing: Advice? = none,
@@ -204,7 +204,7 @@ fn Watcher.watch_clock(edit self) {
   @held_since = if is_holding { @held_since else @now } else { none }
 }
 
-fn Watcher.clock(self) -> Duration { @now - (@held_since else panic("nobody is kept waiting")) }
+fn Watcher.clock(self) -> Duration { @now - (@held_since else panic("nobody is held up")) }
 
 fn Watcher.watch(edit self) {
   advice = @controller.advance(@now)
