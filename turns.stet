@@ -110,7 +110,9 @@ pub type Controller {
   }
   claim every pub method except [hurry] { keeps_each_mark(old self, self) }
   claim every pub method { notes_each_ending(old self, self) }
-  claim every pub method { does_no_harm(old self, self) }
+  claim every pub method {
+    is_safe_switch(old self, self) and keeps_each_place(old self, self)
+  }
 
 // No plan will be longer than longest_cycle. The controller can't know who was being served before
 // it was made, so it begins with the longest changeover that leads to the first phase.
@@ -322,12 +324,16 @@ pub fn Controller.advance(edit self, now: Duration) -> Advice fails ReportError 
   claim if now < old @latest_time { fails :time_went_back } else { succeeds }
   claim if fails { identical(self, old self) } else { @latest_time == now }
   claim every queue: Text { @queues.has_same_reports(old @queues, queue) }
-  claim if succeeds { follows_the_rules(old self, now, result.action, self) }
-  claim if succeeds {
-    is_truthful(old self, now, result.action) and wakes_in_time(self, result)
+  claim if succeeds { switches_as_advised(old self, now, result.action, self) }
+  claim if succeeds { rests_when_it_can(old self, result.action) }
+  claim if succeeds { extends_only_past_the_plan(old self, now, result.action) }
+  claim if succeeds { is_not_overdue(self) and wakes_in_time(self, result) }
+  claim if succeeds and result.action is :end(ending) {
+    has_had_its_minimum(old self, now)
+      and is_true_reason(old self, now, ending.reason)
+      and describes_the_turn(old self, now, ending.usage)
+      and lists_the_stalled(old self, now, ending.stalled)
   }
-
-  claim if succeeds { wastes_no_time(self) }
 
   if now < @latest_time { fail :time_went_back }
   @latest_time = now
@@ -353,8 +359,19 @@ fn Controller.advance_changeover(edit self, length: Duration) -> Advice {
 fn Controller.advance_turn(edit self) -> Advice {
   proved require @stage is :turn
 
-  claim follows_the_rules(old self, old @latest_time, result.action, self)
-  claim is_truthful(old self, old @latest_time, result.action) and wakes_in_time(self, result)
+  spec now = old @latest_time
+
+  claim switches_as_advised(old self, now, result.action, self)
+  claim rests_when_it_can(old self, result.action)
+  claim extends_only_past_the_plan(old self, now, result.action)
+  claim is_not_overdue(self) and wakes_in_time(self, result)
+  claim if result.action is :end(ending) {
+    has_had_its_minimum(old self, now)
+      and is_true_reason(old self, now, ending.reason)
+      and describes_the_turn(old self, now, ending.usage)
+      and lists_the_stalled(old self, now, ending.stalled)
+  }
+
   claim every queue: Text { @queues.has_same_reports(old @queues, queue) }
   claim identical(@layout, old @layout) and notes_each_ending(old self, self)
   claim @stage is :changeover(_) or identical(@queues, old @queues)
