@@ -1,7 +1,7 @@
 // Checks that hurrying buses as README.md advises doesn't jam its bridge.
 
 import random
-import ./roads { Roads }
+import ./roads { Roads, mean }
 
 type Hourly = Int where 0 <= it <= 600
 type Percent = Int where 0 <= it <= 100
@@ -81,9 +81,5 @@ test "buses on one road gain" {
   var plain = Roads.bridge(), hurried = Roads.bridge()
   run_at_random(edit plain, cars, buses: [0, 12], seed, hurries: false)
   run_at_random(edit hurried, cars, buses: [0, 12], seed)
-  expect mean_bus_wait(hurried) < mean_bus_wait(plain) * 9 / 10
-}
-
-fn mean_bus_wait(bridge: Roads) -> Duration {
-  bridge.bus_waits.sum(wait => wait.micros()) / bridge.bus_waits.size * 1us
+  expect mean(hurried.bus_waits) < mean(plain.bus_waits) * 9 / 10
 }
