@@ -11,19 +11,20 @@ const changeover = 5s
 // A turn's work always fits in its minimum, so this is how long a cycle takes outside a rush.
 const real_cycle = 30s
 
-type Machine { controller: Controller, now: Duration = 0s }
+// Takes a controller through cycles whose work and length the test dictates.
+type Rig { controller: Controller, now: Duration = 0s }
 
 // A third phase never has any work, so its minimum is planned for but never spent.
-fn Machine.new(idle_minimum: Duration, slack: Duration) -> Machine {
+fn Rig.new(idle_minimum: Duration, slack: Duration) -> Rig {
   var phases = tools.map(tool => Phase { queues: [tool], minimum, changeover })
   phases.push(Phase { queues: ["tap"], minimum: idle_minimum, changeover })
   var controller = Controller.new(phases, real_cycle + idle_minimum + changeover + slack)
   controller.arrive(tools[0], 0s)
-  Machine { controller }
+  Rig { controller }
 }
 
 // Each tool has one job, which takes this many seconds.
-fn Machine.run_cycle(edit self, work: [Work; 2]) {
+fn Rig.run_cycle(edit self, work: [Work; 2]) {
   for at, tool in tools {
     @start(at)
     @controller.depart(tool, @now + work[at] * 1s)
@@ -33,7 +34,7 @@ fn Machine.run_cycle(edit self, work: [Work; 2]) {
 }
 
 // Each tool uses up all of its time and leaves jobs behind, which are then withdrawn.
-fn Machine.run_rush_cycle(edit self) {
+fn Rig.run_rush_cycle(edit self) {
   for at, tool in tools {
     @start(at)
     for _ in 0..9 { @controller.arrive(tool, @now) }
@@ -48,16 +49,16 @@ fn Machine.run_rush_cycle(edit self) {
 }
 
 // Starts a tool's turn, with a job waiting for the other.
-fn Machine.start(edit self, at: Size) {
+fn Rig.start(edit self, at: Size) {
   @now += changeover
   expect @controller.advance(@now).action == :start(at)
   @controller.arrive(tools[1 - at], @now)
 }
 
-fn Machine.load(self, at: Size) -> F64 { @controller.load(at) else never }
+fn Rig.load(self, at: Size) -> F64 { @controller.load(at) else never }
 
 // How far a tool's load is from the share of time that this work takes.
-fn Machine.error(self, at: Size, work: [Work; 2]) -> F64 {
+fn Rig.error(self, at: Size, work: [Work; 2]) -> F64 {
   @load(at) - F64(work[at]) / real_cycle.float_seconds()
 }
 
@@ -66,16 +67,16 @@ test "a load is averaged over about three real cycles, whatever was planned" (
   after: [Work; 2],
   had_rush: Bool,
 ) {
-  var machine = Machine.new(idle_minimum: each(1s, 8h), slack: each(0s, 2m, 24h, forever))
-  while had_rush and machine.load(0) + machine.load(1) < 1.0 { machine.run_rush_cycle() }
+  var rig = Rig.new(idle_minimum: each(1s, 8h), slack: each(0s, 2m, 24h, forever))
+  while had_rush and rig.load(0) + rig.load(1) < 1.0 { rig.run_rush_cycle() }
 
-  for _ in 0..100 { machine.run_cycle(before) }
-  for at in 0..2 { expect machine.error(at, before).abs() < 0.0001 }
+  for _ in 0..100 { rig.run_cycle(before) }
+  for at in 0..2 { expect rig.error(at, before).abs() < 0.0001 }
 
   // Three cycles take it over half of the way to a new level, but nowhere near all of it.
-  for _ in 0..3 { machine.run_cycle(after) }
+  for _ in 0..3 { rig.run_cycle(after) }
   for at in 0..2 {
     change = F64(after[at] - before[at]).abs() / real_cycle.float_seconds()
-    expect change / 3.0 <= machine.error(at, after).abs() <= change / 2.0 + 0.0001
+    expect change / 3.0 <= rig.error(at, after).abs() <= change / 2.0 + 0.0001
   }
 }
