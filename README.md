@@ -81,9 +81,12 @@ Call `hurry` to mark a queue as urgent. Any turn that can't serve it then ends a
 ```stet
 import you/turns { Controller, Phase }
 
-// Hurrying loses time, so only do it while the bridge is keeping up.
-fn has_short_queues(bridge: Controller) -> Bool {
-  ["east", "west"].sum(queue => bridge.waiting(queue) else 0) < 20
+fn hurry_bus(edit bridge: Controller, side: Str, now: Duration) {
+  // Hurrying loses time, so only do it while the bridge is keeping up.
+  if ["east", "west"].sum(queue => bridge.waiting(queue) else 0) >= 20 { return }
+
+  // A missed arrival can take the count to 0 with the bus still there, so put the bus back.
+  bridge.hurry(side, now) catch :nobody_waiting(_) { bridge.arrive(side, now) }
 }
 
 fn main() {
@@ -104,10 +107,7 @@ fn main() {
       is_bus_waiting = false
     }
 
-    if is_bus_waiting and has_short_queues(bridge) {
-      // A missed arrival can take the count to 0 with the bus still there, so put the bus back.
-      bridge.hurry("west", now) catch :nobody_waiting(_) { bridge.arrive("west", now) }
-    }
+    if is_bus_waiting { hurry_bus(edit bridge, "west", now) }
 
     match bridge.advance(now).action {
       :start(phase) => Console.print("{now}: green for phase {phase}")

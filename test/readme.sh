@@ -29,6 +29,12 @@ for example in "$work"/example_*.stet; do
   diff "${example%.stet}.txt" "$work/printed"
 done
 
+# The advice on hurrying that tests/jams.tests tries has to be the bus example's own.
+advice='/^fn hurry_bus(/,/^}/p'
+sed -n "$advice" "$work/example_2.stet" > "$work/advised"
+test -s "$work/advised"
+sed -n "$advice" tests/jams.tests | diff "$work/advised" -
+
 # Someone whose arrival was missed leaves just before the bus.
 run_with "$work/example_2.stet" 'if second == 42' \
   '    if second == 41 { bridge.depart("west", now) }' > "$work/printed"

@@ -1,6 +1,7 @@
 // Checks that hurrying buses as README.md advises doesn't jam its bridge.
 
 import random
+import turns { Controller }
 import ./roads { Roads, mean }
 
 type Hourly = Int where 0 <= it <= 600
@@ -9,11 +10,18 @@ type Backlog = Int where 0 <= it <= 200
 
 const sides: List<Text> = ["east", "west"]
 
-// This has to do what README.md's bus example does.
+// This is from README.md's bus example, and test/readme.sh fails if the two differ.
+fn hurry_bus(edit bridge: Controller, side: Str, now: Duration) {
+  // Hurrying loses time, so only do it while the bridge is keeping up.
+  if ["east", "west"].sum(queue => bridge.waiting(queue) else 0) >= 20 { return }
+
+  // A missed arrival can take the count to 0 with the bus still there, so put the bus back.
+  bridge.hurry(side, now) catch :nobody_waiting(_) { bridge.arrive(side, now) }
+}
+
 fn hurry_as_advised(edit bridge: Roads) {
-  if sides.sum(side => bridge.controller.waiting(side) else never) >= 20 { return }
   for side in sides {
-    if bridge.has_bus(side) { bridge.controller.hurry(side, bridge.now) }
+    if bridge.has_bus(side) { hurry_bus(edit bridge.controller, side, bridge.now) }
   }
 }
 
