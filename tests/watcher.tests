@@ -6,6 +6,7 @@ import turns { Advice, Controller, Ending, Phase }
 type Road = a | b | c | d
 type Seconds = Int where 0 <= it <= 12
 type Dropped = Int where 0 <= it <= 3
+type Percent = Int where 0 <= it <= 100
 type Count = Int where 0 <= it <= 2
 
 data Sketch {
@@ -19,9 +20,33 @@ data Sketch {
   stall_time: Seconds?,
 }
 
-type Step = arrive(Road) | depart(Road) | run(Seconds) | oversleep(Seconds)
-type FaultyStep = plain(Step) | recount(Road, Count) | lose(Road, Seconds)
-type BusStep = faulty(FaultyStep) | hurry(Road) | bus(Road)
+type Step =
+  | arrive(Road)
+  | depart(Road)
+  | run(Seconds)
+  | oversleep(Seconds)
+  | recount(Road, Count)
+  | lose(Road, Percent)
+  | hurry(Road)
+  | bus(Road)
+
+// What a run has besides arrivals and departures. Faults are stalls, recounts and lost queues.
+table Mix | has_faults: Bool | has_buses: Bool {
+  plain   | false            | false
+  faulty  | true             | false
+  full    | true             | true
+}
+
+// A step that the mix doesn't have gives way to a plainer one, so that the run is just as long.
+fn Mix.restrict(self, step: Step) -> Step {
+  match step {
+    :recount(_, count) if not @has_faults => :run(count * 4)
+    :lose(road, _) if not @has_faults => :depart(road)
+    :hurry(road) if not @has_buses => :depart(road)
+    :bus(road) if not @has_buses => :arrive(road)
+    else => step
+  }
+}
 
 // A lost queue's lowest assumed load, and how long it has been served in the turns that have ended.
 data Share { percent: Int, lost_at: Duration, served: Duration = 0s }
@@ -76,74 +101,75 @@ fn Watcher.new(sketches: [Sketch], slack: Duration) -> Watcher {
 
 fn Watcher.take_step(edit self, step: Step) {
   match step {
-    :arrive(road) if @lost.has(road.name) => @controller.arrive(road.name, @now)
-    :depart(road) if @lost.has(road.name) => @controller.depart(road.name, @now)
-    :arrive(road) => if @is_known(road) {
-      @controller.arrive(road.name, @now)
-      @waiting.push(road.name)
-      if not @joined.has(road.name) { @moved_at[road.name] = @now }
-      @joined.add(road.name)
-      @arrived_at[road.name] = @now
-      @standing = none
-    } else {
-      expect @controller.arrive(road.name, @now) fails :unknown_queue(_)
-    }
-    :depart(road) => if @waiting.find(road.name) is some(at) {
-      @controller.depart(road.name, @now)
-      _ = @waiting.remove(at)
-      @moved_at[road.name] = @now
-      _ = @joined.swap_remove(road.name)
-      _ = @turns_missed.swap_remove(road.name)
-      if not @waiting.has(road.name) { _ = @urgent.swap_remove(road.name) }
-      @standing = none
-    } else {
-      expect @controller.depart(road.name, @now) fails _
-    }
+    :arrive(road) => @arrive(road.name)
+    :depart(road) => @depart(road.name)
     :run(seconds) => for _ in 0..seconds * 4 {
       @now += 1s
       @watch()
     }
     :oversleep(seconds) => @now += seconds * 10s
-  }
-
-  @watch_clock()
-}
-
-fn Watcher.take_faulty_step(edit self, step: FaultyStep) {
-  match step {
-    :plain(plain) => @take_step(plain)
-    :recount(road, count) => if @is_known(road) {
-      @controller.recount(road.name, count, @now)
-      @set_count(road.name, count)
-      _ = @lost.swap_remove(road.name)
-      _ = @shares.swap_remove(road.name)
-    } else {
-      expect @controller.recount(road.name, count, @now) fails :unknown_queue(_)
-    }
-    :lose(road, twelfths) => if @is_known(road) {
-      percent = twelfths * 100 / 12
-      @controller.lose(road.name, percent, @now)
-      edit share = @shares.get_or_insert(road.name, Share { percent, lost_at: @now })
-      share.percent = min(share.percent, percent)
-      @lost.add(road.name)
-      @set_count(road.name, 1)
-    } else {
-      expect @controller.lose(road.name, 0, @now) fails :unknown_queue(_)
-    }
-  }
-
-  @watch_clock()
-}
-
-fn Watcher.take_bus_step(edit self, step: BusStep) {
-  match step {
-    :faulty(faulty) => @take_faulty_step(faulty)
+    :recount(road, count) => @recount(road.name, count)
+    :lose(road, percent) => @lose(road.name, percent)
     :hurry(road) => @hurry(road.name)
     :bus(road) => {
-      @take_step(:arrive(road))
+      @arrive(road.name)
       @hurry(road.name)
     }
   }
+
+  @watch_clock()
+}
+
+fn Watcher.arrive(edit self, queue: Text) {
+  if not @is_known(queue) {
+    expect @controller.arrive(queue, @now) fails :unknown_queue(_)
+    return
+  }
+
+  @controller.arrive(queue, @now)
+  if @lost.has(queue) { return }
+  @waiting.push(queue)
+  if not @joined.has(queue) { @moved_at[queue] = @now }
+  @joined.add(queue)
+  @arrived_at[queue] = @now
+  @standing = none
+}
+
+fn Watcher.depart(edit self, queue: Text) {
+  if not @waiting.has(queue) {
+    expect @controller.depart(queue, @now) fails _
+    return
+  }
+
+  @controller.depart(queue, @now)
+  if @lost.has(queue) { return }
+  @set_count(queue, @count(queue) - 1)
+  _ = @turns_missed.swap_remove(queue)
+}
+
+fn Watcher.recount(edit self, queue: Text, count: Count) {
+  if not @is_known(queue) {
+    expect @controller.recount(queue, count, @now) fails :unknown_queue(_)
+    return
+  }
+
+  @controller.recount(queue, count, @now)
+  @set_count(queue, count)
+  _ = @lost.swap_remove(queue)
+  _ = @shares.swap_remove(queue)
+}
+
+fn Watcher.lose(edit self, queue: Text, percent: Percent) {
+  if not @is_known(queue) {
+    expect @controller.lose(queue, percent, @now) fails :unknown_queue(_)
+    return
+  }
+
+  @controller.lose(queue, percent, @now)
+  edit share = @shares.get_or_insert(queue, Share { percent, lost_at: @now })
+  share.percent = min(share.percent, percent)
+  @lost.add(queue)
+  @set_count(queue, 1)
 }
 
 fn Watcher.hurry(edit self, queue: Text) {
@@ -158,7 +184,7 @@ fn Watcher.hurry(edit self, queue: Text) {
   @standing = none
 }
 
-fn Watcher.set_count(edit self, queue: Text, count: Count) {
+fn Watcher.set_count(edit self, queue: Text, count: Size) {
   if @count(queue) == count and not @lost.has(queue) { return }
   @waiting.retain(other => other != queue)
   @waiting.grow_by(count, queue)
@@ -171,7 +197,7 @@ fn Watcher.set_count(edit self, queue: Text, count: Count) {
 
 fn Watcher.count(self, queue: Str) -> Size { @waiting.count(other => other == queue) }
 
-fn Watcher.is_known(self, road: Road) -> Bool { @phases.any(phase => phase.queues.has(road.name)) }
+fn Watcher.is_known(self, queue: Str) -> Bool { @phases.any(phase => phase.queues.has(queue)) }
 
 fn Watcher.has_lost(self, phase: Phase) -> Bool { phase.queues.any(queue => @lost.has(queue)) }
 
@@ -228,7 +254,7 @@ fn Watcher.watch(edit self) {
 
   expect @controller.serving() == @served
   for road in Road.all {
-    if @is_known(road) {
+    if @is_known(road.name) {
       expect @controller.waiting(road.name) == @count(road.name)
       expect @controller.is_urgent(road.name) == @urgent.has(road.name)
     }
@@ -324,36 +350,15 @@ test "the rules hold, whatever is reported and however late the calls are" (
   slack: Seconds,
   steps: List<Step>,
 ) {
-  plain = sketches[dropped..].map(sketch => Sketch { ..sketch, stall_time: none })
-  var watcher = Watcher.new(plain, slack * 10s)
-  for step in steps {
-    watcher.take_step(step)
-    watcher.watch()
+  mix = each(Mix.all)
+  var kept = copy sketches[dropped..]
+  if not mix.has_faults {
+    for edit sketch in kept { sketch.stall_time = none }
   }
-}
 
-test "they hold with stalls, recounts and lost queues too" (
-  sketches: [Sketch; 4],
-  dropped: Dropped,
-  slack: Seconds,
-  steps: List<FaultyStep>,
-) {
-  var watcher = Watcher.new(sketches[dropped..], slack * 10s)
+  var watcher = Watcher.new(kept, slack * 10s)
   for step in steps {
-    watcher.take_faulty_step(step)
-    watcher.watch()
-  }
-}
-
-test "they hold with urgent queues too" (
-  sketches: [Sketch; 4],
-  dropped: Dropped,
-  slack: Seconds,
-  steps: List<BusStep>,
-) {
-  var watcher = Watcher.new(sketches[dropped..], slack * 10s)
-  for step in steps {
-    watcher.take_bus_step(step)
+    watcher.take_step(mix.restrict(step))
     watcher.watch()
   }
 }
