@@ -1,6 +1,7 @@
 // Compares every piece of advice and every load with a slow model, which works them out from a log
-// of the reports. This checks what isn't proved: thinning out, extensions and the measurements.
-// The model is given each plan, since the plan is proved to suit the loads.
+// of the reports. This checks what isn't proved: how long an extension is, the exact `until`, a
+// lost queue's time served and the measurements. The model is given each plan, since the plan is
+// proved to suit the loads.
 
 import random
 import turns { Advice, Controller, Ending, Phase, Plan, Reason, Usage }
@@ -367,61 +368,93 @@ test "they agree with it when queues are hurried, too" (
 
 // With a unit of a microsecond, times often tie and every rounding shows.
 fn compare(seed: Int, is_tiny: Bool, has_faults: Bool, has_buses: Bool = false) {
-  unit = if is_tiny { 1us } else { 1s }
+  var run = Run.new(seed, if is_tiny { 1us } else { 1s }, has_faults, has_buses)
+  for _ in 0..200 {
+    run.pass_time()
+    if run.rng.below(2) == 0 { run.check_report(run.draw_report()) } else { run.check_advice() }
+  }
+}
+
+// A controller and a model that are given the same random calls.
+type Run {
+  controller: Controller,
+  model: Model,
+  rng: random.Rng,
+  unit: Duration,
+  has_faults: Bool,
+  has_buses: Bool,
+  // Some runs keep their queues nearly empty, and in others they build up.
+  departures_in_ten: Int,
+  queues: List<Text>,
+  now: Duration = 0s,
+  // That of the latest advice.
+  until: Duration? = none,
+}
+
+fn Run.new(seed: Int, unit: Duration, has_faults: Bool, has_buses: Bool) -> Run {
   var rng = random.new(seed)
   var phases = random_phases(edit rng, unit)
   for edit phase in phases {
     if has_faults and rng.below(4) > 0 { phase.stall_time = (1 + rng.below(12)) * unit }
   }
 
-  queues = phases.flat_map(phase => phase.queues)
-  var controller = Controller.new(phases, (70 + rng.below(60)) * unit), model = Model.new(phases)
-  var now = 0s, until: Duration? = none
-
-  // Some runs keep their queues nearly empty, and in others they build up.
+  controller = Controller.new(phases, (70 + rng.below(60)) * unit)
   departures_in_ten = 4 + rng.below(6)
-  for _ in 0..200 {
-    now = match rng.below(20) {
-      0 => now + 200 * unit
-      1 | 2 => max(now, until else now)
-      3 => max(now, (until else now) - 1us)
-      else => now + rng.below(3) * unit
-    }
+  queues = phases.flat_map(phase => phase.queues)
+  model = Model.new(phases)
+  Run { controller, model, rng, unit, has_faults, has_buses, departures_in_ten, queues }
+}
 
-    if rng.below(2) == 0 {
-      queue = queues[rng.below(queues.size)]
-      event: Event = if has_faults and rng.below(5) == 0 {
-        if rng.below(4) == 0 { :lose(rng.below(101)) } else { :recount(rng.below(3)) }
-      } else if has_buses and model.has_waiting(queue) and rng.below(4) == 0 {
-        :hurry
-      } else if model.has_waiting(queue) and rng.below(10) < departures_in_ten {
-        :depart
-      } else {
-        :arrive
-      }
+// Some calls are very late, and some come right at `until` or just before it.
+fn Run.pass_time(edit self) {
+  @now = match @rng.below(20) {
+    0 => @now + 200 * @unit
+    1 | 2 => max(@now, @until else @now)
+    3 => max(@now, (@until else @now) - 1us)
+    else => @now + @rng.below(3) * @unit
+  }
+}
 
-      match event {
-        :arrive => controller.arrive(queue, now)
-        :depart => controller.depart(queue, now)
-        :recount(count) => controller.recount(queue, count, now)
-        :lose(percent) => controller.lose(queue, percent, now)
-        :hurry => controller.hurry(queue, now)
-      }
+fn Run.draw_report(edit self) -> Report {
+  queue = @queues[@rng.below(@queues.size)]
+  event: Event = if @has_faults and @rng.below(5) == 0 {
+    if @rng.below(4) == 0 { :lose(@rng.below(101)) } else { :recount(@rng.below(3)) }
+  } else if @has_buses and @model.has_waiting(queue) and @rng.below(4) == 0 {
+    :hurry
+  } else if @model.has_waiting(queue) and @rng.below(10) < @departures_in_ten {
+    :depart
+  } else {
+    :arrive
+  }
 
-      model.report(Report { queue, time: now, event })
-      expect controller.waiting(queue) == count_in(model.reports, queue)
-      expect controller.is_lost(queue) == model.is_lost(queue)
-      expect controller.is_urgent(queue) == model.urgent.has(queue)
-      continue
-    }
+  Report { queue, time: @now, event }
+}
 
-    expected = model.advance(controller.plan, now)
-    expect controller.advance(now) == expected
-    for at, past in model.pasts { expect controller.load(at) == F64(past.load) / F64(million) }
-    for queue in queues {
-      expect controller.is_urgent(queue) == model.urgent.has(queue)
-    }
+fn Run.check_report(edit self, report: Report) {
+  report.make(edit @controller)
+  @model.report(report)
+  expect @controller.waiting(report.queue) == count_in(@model.reports, report.queue)
+  expect @controller.is_lost(report.queue) == @model.is_lost(report.queue)
+  expect @controller.is_urgent(report.queue) == @model.urgent.has(report.queue)
+}
 
-    until = expected.until
+fn Run.check_advice(edit self) {
+  expected = @model.advance(@controller.plan, @now)
+  expect @controller.advance(@now) == expected
+  for at, past in @model.pasts { expect @controller.load(at) == F64(past.load) / F64(million) }
+  for queue in @queues {
+    expect @controller.is_urgent(queue) == @model.urgent.has(queue)
+  }
+
+  @until = expected.until
+}
+
+fn Report.make(self, edit controller: Controller) {
+  match @event {
+    :arrive => controller.arrive(@queue, @time)
+    :depart => controller.depart(@queue, @time)
+    :recount(count) => controller.recount(@queue, count, @time)
+    :lose(percent) => controller.lose(@queue, percent, @time)
+    :hurry => controller.hurry(@queue, @time)
   }
 }
