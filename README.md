@@ -148,9 +148,9 @@ A stall doesn't change the count, so the phase still gets a turn in every round.
 ```stet
 import you/turns { Controller, Phase }
 
-// Ask a camera or a person here. Only answer 0 without looking if a queue can never be blocked,
-// since a phase whose counts are 0 is skipped until its next arrival.
-fn true_count(_queue: Str) -> Int { 0 }
+// Ask a camera or a person here, and answer none if nobody can tell. Never guess 0: the queue may
+// be blocked, and a phase whose counts are 0 is skipped until its next arrival.
+fn true_count(_queue: Str) -> Int? { none }
 
 fn main() {
   east = Phase {
@@ -164,23 +164,29 @@ fn main() {
 
   var bridge = Controller.new([east, Phase { ..east, queues: ["west"] }], longest_cycle: 150s)
   for queue in ["east", "east", "west"] { bridge.arrive(queue, 0s) }
-  for second in 0..=30 {
+  for second in 0..=65 {
     now = second * 1s
     if second == 19 {
       bridge.depart("east", now) catch :nobody_waiting(_) {}  // The other departure is missed.
     }
 
-    if bridge.advance(now).action is :end(ending) {
-      for queue in ending.stalled {
-        Console.print("{now}: recounting {queue}")
-        bridge.recount(queue, true_count(queue), now)
+    match bridge.advance(now).action {
+      :start(phase) => Console.print("{now}: green for phase {phase}")
+      :end(ending) => for queue in ending.stalled {
+        Console.print("{now}: {queue} has stalled")
+        if true_count(queue) is some(count) { bridge.recount(queue, count, now) }
       }
+      :wait | :keep(_) | :extend(_) | :rest(_) => {}
     }
   }
 }
 ```
 ```text
-24s: recounting east
+15s: green for phase 0
+24s: east has stalled
+39s: green for phase 1
+47s: west has stalled
+62s: green for phase 0
 ```
 
 **To run a queue that has no detector,** call `bridge.lose("west", 20, 0s)` as soon as the controller is made, where 20 is the percent of all time that you expect its work to take. Do the same when a detector dies: the package can't tell a dead one from an empty queue, and would skip it forever. A lost queue counts as 1 and never stalls, so its phase has a turn in every round, which is never extended. The plan follows the load that you gave, and you can call `lose` again to replace that, as for a rush hour. Its arrivals and departures are accepted and ignored, until a `recount` ends the loss.

@@ -40,6 +40,12 @@ run_with "$work/example_2.stet" 'if second == 42' \
   '    if second == 41 { bridge.depart("west", now) }' > "$work/printed"
 diff "$work/example_2.txt" "$work/printed"
 
+# The recount example leaves a blocked queue its turns, and stops them if it's really empty.
+test "$(grep -c 'green for phase 0' "$work/example_3.txt")" = 2
+sed 's/-> Int? { none }/-> Int? { 0 }/' "$work/example_3.stet" > "$work/changed.stet"
+stet run "$work/changed.stet" > "$work/printed"
+test "$(grep -c 'green for phase 0' "$work/printed")" = 1
+
 # Every count is wiped on every tick, so that each departure and hurry finds its queue empty.
 for example in "$work"/example_*.stet; do
   run_with "$example" 'if second ==' \
