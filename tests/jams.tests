@@ -91,3 +91,12 @@ test "buses on one road gain" {
   run_at_random(edit hurried, cars, buses: [0, 12], seed)
   expect mean(hurried.bus_waits) < mean(plain.bus_waits) * 9 / 10
 }
+
+test "buses on both roads gain little or nothing, and the cars wait longer" {
+  (cars, seed) = (each([450, 450], [600, 600]), each(1, 2, 3))
+  var plain = Roads.bridge(), hurried = Roads.bridge()
+  run_at_random(edit plain, cars, buses: [12, 12], seed, hurries: false)
+  run_at_random(edit hurried, cars, buses: [12, 12], seed)
+  expect mean(hurried.bus_waits) > mean(plain.bus_waits) * 9 / 10
+  expect mean(hurried.car_waits) > mean(plain.car_waits)
+}

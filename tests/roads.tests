@@ -24,8 +24,8 @@ pub type Roads {
   // Vehicles leave at whole headways from the turn's start, or with a fixed beat, from time zero.
   has_fixed_beat: Bool = false,
   beat_from: Duration = 0s,
-  // The roads where a departure in this second goes unreported.
-  blind: List<Text> = [],
+  // The roads whose departures go unreported for now.
+  pub blind: List<Text> = [],
   // Those of the vehicles that have left.
   pub readonly bus_waits: List<Duration> = [],
   pub readonly car_waits: List<Duration> = [],
