@@ -1,8 +1,8 @@
 # turns
-Times a server that takes its queues in turns and loses time whenever it switches, such as a junction, a one-lane bridge or a machine with slow tool changes. You give it the phases (sets of queues that are served together) and their changeovers, and report arrivals and departures. It says when to start, extend, end or skip a turn. It measures how fully each turn was used, shifts time toward the busiest phase, and lengthens the cycle as load rises.
+This package times a server that takes its queues in turns and loses time whenever it switches, such as a junction, a one-lane bridge or a machine with slow tool changes. You give it the *phases*, which are sets of queues that are served together, and the *changeovers* between them. You then report arrivals and departures, and it says when to start, extend, end or skip a turn.
 
 ## Using it
-Add the package with `stet add DIR you/turns`, where DIR is this folder.
+Add the package with `stet add DIR you/turns`, where DIR is this folder. This example runs a bridge, and [demo/main.stet](demo/main.stet) runs a whole day at a junction.
 
 ```stet
 import you/turns { Controller, Phase }
@@ -35,28 +35,21 @@ fn main() {
 38s: green for phase 1
 ```
 
-[demo/main.stet](demo/main.stet) runs a whole day at a junction, and prints how the plan follows the traffic.
+A phase is known by its position in the list, which is also the order of the turns. If a changeover depends on which phase is next, add `changeover_to: Map.of_pairs([(2, 40s)])`.
 
-A phase is known by its position in the list, which is also the order of the turns. If a changeover depends on which phase is next, add `changeover_to: Map.of_pairs([(2, 40s)])`. `longest_cycle` limits the plan, and a real cycle or wait can be longer (see [NOTES.md](NOTES.md)).
-
-A queue may be in several phases, but **list it only in phases that can be relied on to serve it.** The package can't know who is really blocked, so it takes all of a turn's queues as being served, and never ends the turn for their sake. With the phases [ahead, turn], [turn] and [side], if turn can only move in its own phase, the first phase rests for as long as side is empty, and turn can wait forever. Neither a stall time nor `hurry` helps. Use [ahead], [turn] and [side] instead, and still report anyone who slips through at other times: `depart` is accepted outside a queue's turn.
-
-**If you're timing a junction or a bridge, mark every phase `must_clear: true`.** Otherwise a changeover only applies between one turn and the very next. That's right for tool changes, but if a to c takes 40s, a short turn for b can let c in while a's traffic is still crossing. No other phase starts until a marked phase's changeover to it has passed since the marked phase's latest turn ended, whatever turns came between. The changeover under way is just made longer.
-
-The package never reads a clock. `now` is the time since the controller was made, so in a live program pass `Clock.monotonic() - started`, and not the wall clock, which can jump.
+`now` is the time since the controller was made. In a live program, pass `Clock.monotonic() - started`, and not the wall clock, which can jump.
 
 | Call | What it does |
 |-|-|
 | `arrive(queue, now)` | Reports that someone has joined a queue. |
-| `depart(queue, now)` | Reports that someone has been served, or has given up. They count as waiting until then. |
+| `depart(queue, now)` | Reports that someone has been served or has given up, in any turn. |
 | `recount(queue, count, now)` | Reports a queue's true count, from 0 to 1,000,000,000. |
-| `lose(queue, percent, now)` | Reports that a queue's count is lost, with a load from 0 to 100% to assume until it's recounted. |
-| `hurry(queue, now)` | Marks a queue that has someone waiting as urgent, as for a bus or a rush job. |
+| `lose(queue, percent, now)` | Reports that a queue's count is lost, with a load from 0 to 100% to assume. |
+| `hurry(queue, now)` | Marks a queue as urgent. |
 | `advance(now)` | Returns an `action`, which it takes as done, and the time `until` which that stands. |
-| `serving()`, `waiting(queue)`, `is_lost(queue)`, `is_urgent(queue)` | The phase that's being served, if any, a queue's length, whether its count is lost, and whether it's urgent. |
-| `plan`, `load(phase)` | The planned `cycle`, `turns` and `changeovers`, and the share of all time that a phase needs. |
+| `serving()`, `waiting(queue)`, `is_lost(queue)`, `is_urgent(queue)`, `plan`, `load(phase)` | These tell you how things stand. |
 
-Call `advance` on a regular tick, or else after each report and at `until`. A late call only makes a turn or a changeover longer, so a machine that can't stop mid-job can just call it between jobs.
+Call `advance` on a regular tick, or else after each report and at `until`. A late call only makes a turn or a changeover longer, so a machine can just call it between jobs.
 
 | Action | What to do |
 |-|-|
@@ -64,19 +57,30 @@ Call `advance` on a regular tick, or else after each report and at `until`. A la
 | `:keep(phase)` | Carry on, within the planned turn. |
 | `:extend(phase)` | Carry on past the plan, on time that other phases left unused. |
 | `:rest(phase)` | Carry on, since nobody else is waiting. There's no `until`. |
-| `:end(ending)` | Stop, and change over to `ending.next`. It also has the `reason`, the phases that are `skipped`, the queues that are `stalled`, and the turn's `usage`. |
+| `:end(ending)` | Stop, and change over to `ending.next`. The ending also has the `reason`, the `skipped` phases, the `stalled` queues and the turn's `usage`. |
 | `:wait` | Serve nobody until the changeover is over. |
 
-## When a report is refused
-A refused call changes nothing, but a failure that you don't catch ends your program, perhaps with a light left green. A live program should expect these:
-- **`depart` fails with `:nobody_waiting`** when an arrival was missed, as detectors often do. They've gone, so catch it and carry on, as the examples do. If it happens often, log it and recount the queue.
-- **`hurry` fails with `:nobody_waiting`** when a missed arrival has left the count at 0. If the bus is still there, report it with `arrive`, or its phase may be skipped. Then hurry it again.
-- **Any call fails with `:time_went_back`** if it's stamped earlier than the latest call that was accepted, as a delayed report can be. **Never drop such a report,** since a phase whose arrival is dropped can be skipped until someone else comes. Keep the latest time that you've passed, and give each call `max(stamp, latest)`, or stamp each report as you make the call.
+## How it decides
+Someone is *held up* if they're waiting in a queue that the current turn can't serve. A turn's *clock* runs while anyone is, and starts from zero after each time that nobody was. While nobody is, the turn *rests*: it doesn't end, or use up its time.
 
-Any other refusal means that your program gave a wrong queue or number.
+Once a turn has had its `minimum`, it ends as `:thinned_out` if its queues are empty and nobody has arrived for its `gap`. Otherwise it ends as `:out_of_time` when its clock has run for its planned time and any extension.
+
+A phase's *load* is the share of all time that its work has needed, over about the last three cycles. That includes those whom a turn leaves behind, so **work that comes in batches can show a total load above 1 on a server that keeps up.** Each cycle is planned as (1.5 × changeovers + minimums) / (1 − total load), after Webster's formula, up to `longest_cycle`. Every phase gets its minimum, and the rest is shared in proportion to load. [NOTES.md](NOTES.md) has the finer rules, including how a turn's `usage` is measured.
+
+## Choosing the phases and times
+**At a junction or a bridge, mark every phase `must_clear: true`.** No other phase then starts until the marked phase's changeover to it has passed, whatever turns came between. An unmarked changeover only applies to the very next turn. That's right for tool changes, but if a to c takes 40s, a short turn for b can let c in while a's traffic is still crossing.
+
+**List a queue only in phases that can be relied on to serve it.** The package takes all of a turn's queues as being served. With the phases [ahead, turn], [turn] and [side], if turn can only move in its own phase, it waits for as long as side is empty. Neither a stall time nor `hurry` helps, so use [ahead], [turn] and [side].
+
+**Choose a `longest_cycle` that people could bear to wait.** In an overload, nothing else limits a turn, for a lost queue as for any other. It only limits the plan and each turn's clock, so a real cycle or wait can be longer.
+
+## When a call is refused
+A refused call changes nothing, but a failure that you don't catch ends your program, perhaps with a light left green. A live program should expect these two, and any other means that it gave a wrong queue or number.
+- **`:nobody_waiting`** comes from `depart` or `hurry` when an arrival was missed. Catch it as the examples do, and recount the queue if it happens often.
+- **`:time_went_back`** comes from a call that's stamped earlier than an accepted one. **Never drop such a report,** or a phase can be skipped with someone waiting. Give each call the later of its stamp and the latest time that you've passed.
 
 ## Hurrying a bus or a rush job
-Call `hurry` to mark a queue as urgent. Any turn that can't serve it then ends as soon as it has had its minimum, with the reason `:hurried`, even if it has someone to serve. The mark goes when a turn that serves the queue starts, or when the queue's count falls to 0.
+While a queue is urgent, any turn that can't serve it ends as `:hurried` once it has had its minimum. The mark goes when a turn that serves the queue starts, or when its count falls to 0.
 
 ```stet
 import you/turns { Controller, Phase }
@@ -123,27 +127,18 @@ fn main() {
 40s: green for phase 1
 ```
 
-**Too much hurrying can cause a lasting jam, which traps the buses too.** A hurried turn is short, so more of the time goes on changeovers and the queues grow. Long queues always hold a bus, so if you keep hurrying them, every turn gets only its minimum and they never clear.
+**Too much hurrying can cause a lasting jam, which traps the buses too.** Short turns spend more time on changeovers, so the queues grow until they always hold a bus. Even hurrying each bus once can do that. So **only call `hurry` while few are waiting in all the queues together.** The example's 20 is a third of the 60 that this bridge can serve in its longest cycle, at one every 2s. A lost queue's count doesn't show its backlog, so hurry sparingly beside one.
 
-So **only call `hurry` while few are waiting in all the queues together.** The example's 20 is a third of the 60 that this bridge can serve in its longest cycle, at one every 2s, which is a good place to start with yours. Hurrying then stops by itself whenever a backlog builds up, however many buses there are. Hurrying each bus just once can still cause the jam if they come often. A lost queue's count doesn't show its backlog, so hurry sparingly beside one.
+**With buses on both sides of the bridge, hurrying gains them little or nothing, and the others wait longer.**
 
-**The bus may still have to wait for:**
-- The rest of the current turn's minimum.
-- Every changeover on the way, in full, and any `must_clear` phase that's still clearing.
-- The minimum of each phase before its own that has someone waiting, since those are never skipped. The phase that a changeover already leads to gets its minimum even if it's empty.
-- The rest of the round, if the changeover under way has already passed its phase.
-- Those ahead of it in its queue. It gets an ordinary turn, which can run out, or be hurried for another urgent queue. No urgent queue ranks above another, so they're reached in the phases' order.
-
-So a bus can miss its turn, and marking a queue that's being served does nothing. That's why the example calls `hurry` again on each tick until the bus has left, as long as the queues are short.
+**A bus may still have to wait.** Phases keep their order, even if several are urgent, so a bus whose phase has just been passed waits a round. Each changeover and clearing on the way takes its full time, and each turn on the way gets its minimum. The bus's own turn is an ordinary one, and may end before the bus has left. Marking a queue that's being served does nothing, which is why the example tries on every tick.
 
 ## When a detector miscounts or dies
-A missed departure leaves someone in the count for good, so their phase takes all of its time in every cycle. To guard against that, give each phase a `stall_time`. A queue that's being served is stalled while it has someone waiting and has stood still for that long in this turn. The turn then ends as if that queue were empty, with the reason `:stalled`.
-
-A departure puts off a stall, and so does a recount that changes the count. An arrival only does if it's the queue's first since the turn started, or since one of those. Later arrivals are still counted and still restart the gap, but the queue goes on standing still. So a blocked queue stalls even if people keep joining it.
+A missed departure leaves someone in the count for good, so their phase takes all of its time in every cycle. To guard against that, give each phase a `stall_time`. A queue has *stalled* if it has someone waiting and has stood still for that long in its turn. The turn then ends as if that queue were empty, with the reason `:stalled`. A departure or a recount that changes the count is a move. Of several arrivals in a row only the first is, so a blocked queue stalls even if people keep joining it.
 
 **A stall time must exceed the slowest real service,** including the first of a turn. Otherwise turns are cut short with people still there, and their work is left out of the load.
 
-A stall doesn't change the count, so the phase still gets a turn in every round. To put that right, recount the queues that an ending lists:
+A stall doesn't change the count, so recount the queues that an ending lists, if you can:
 
 ```stet
 import you/turns { Controller, Phase }
@@ -189,81 +184,47 @@ fn main() {
 62s: green for phase 0
 ```
 
-**To run a queue that has no detector,** call `bridge.lose("west", 20, 0s)` as soon as the controller is made, where 20 is the percent of all time that you expect its work to take. Do the same when a detector dies: the package can't tell a dead one from an empty queue, and would skip it forever. A lost queue counts as 1 and never stalls, so its phase has a turn in every round, which is never extended. The plan follows the load that you gave, and you can call `lose` again to replace that, as for a rush hour. Its arrivals and departures are accepted and ignored, until a `recount` ends the loss.
+**Smooth a detector that flickers to 0.** Each flicker starts the turn's clock again, which can keep that detector's own queue waiting for good.
 
-Nothing shows when a lost queue empties, and its plan may have been made for a rush that's over. So **a lost queue's turn is cut short once it has caught up, and its clock has then run for its minimum plus half its changeover.**
-- It has *caught up* when it has been served for its assumed share of the time since it was lost, or since a turn last ended with it caught up. So this never costs it its share in the long run, though an overload or hurrying can.
-- With several lost queues in the phase, that goes by the last to catch up. A counted queue there keeps the planned time while it has someone and isn't stalled.
-- The reason is `:out_of_time`, and the time that's left is unused.
+**If a queue has no detector, or its detector dies, call `lose`,** or the package will take it for empty and skip it forever. Even if only its departure detector has died, it needs `lose`, or regular recounts that come more often than any stall time.
 
-## How it decides
-- **Timing.** A turn's clock runs while someone is waiting whom it can't serve, so a rest doesn't use up the turn. If they all leave, it starts from zero at the next such arrival. The planned time and any extension go by that clock, and `usage.rested` is the time from the turn's start to its clock's latest start.
-- **Ending.** A turn ends once it has had its minimum, its queues are empty or stalled and nobody has arrived for `gap`, or else when its time is up by its clock, which for a lost queue can be before the plan says. Failing those, it ends as hurried once it has had its minimum, if a queue that it can't serve is urgent. It's measured like any other turn, and the time that it leaves is unused. A turn only ends if someone is waiting whom it can't serve.
-- **Measuring.** `usage.used` is how long the turn's busiest queue had someone in it. `usage.needed` adds the time that those left behind would have taken, and `usage.saturation()` is that over `usage.planned` plus `usage.rested`. Time spent lost isn't used, nor is any of a stretch of standing still that reaches the stall time, and those left in a stalled queue need nothing. A queue that's lost when its turn ends has needed its assumed share of the time since the phase's previous turn or skip. A phase's load is its needed time as a share of all time, averaged over about the last three cycles as they really ran. Those left behind count in every turn that leaves them, so **work that comes in batches can show a total load above 1 on a server that keeps up.**
-- **Planning.** Each new cycle is (1.5 × changeovers + minimums) / (1 − total load), after Webster's formula, up to `longest_cycle`. Every phase gets its minimum, and the rest is shared in proportion to load.
+After `bridge.lose("west", 20, now)`, west is *lost*, and is planned for as if its work took 20% of all time. Call `lose` again to change that, or `recount` to end the loss. A lost queue counts as 1 whatever arrives or departs, and never stalls, so it has a turn in every round. That turn is never extended.
+
+A lost queue has *caught up* when it has been served for its share of the time since it was lost, or since a turn last ended with it caught up. Its turn is then *cut short*, as `:out_of_time`, once the clock has run for a further minimum and half a changeover. That waits for the phase's other queues to be empty, stalled or caught up too. So it keeps its share in the long run, though **an overload or hurrying can cost it that.**
 
 ## What's proved
-These hold for any phases, reports and times. They're about the advice, so they depend on your reporting truly and following it. **None of them limits how long one person waits, even in an urgent queue:** a turn may not reach everyone in its queues, and someone who is blocked in a queue that the current phase lists can wait for as long as that phase rests.
-
-[rules.stet](rules.stet), [planning.stet](planning.stet), [turns.stet](turns.stet) and [layout.stet](layout.stet) have the exact statements. Below, someone is *held up* if they're waiting in a queue that the current turn can't serve.
+These hold for any phases, reports and times, so long as you report truly and follow the advice. **None of them limits how long one person waits, even in an urgent queue.** The names in brackets are their exact statements in [rules.stet](rules.stet), unless a file is given.
 
 **Switching**
-- Only one phase is served at a time: a turn starts only after the one before it has ended.
-- Every changeover gets the full time that you gave for that switch. It's only made longer by as much as a `must_clear` phase needs. The first `advance` after it starts the next turn.
-- After a `must_clear` phase's turn, no other phase starts until the changeover from the one to the other has passed, whatever turns came between. Time zero counts as the end of such a turn.
-- When a turn ends, the next goes to the nearest phase in the order that has someone waiting then, even in a stalled or lost queue. So a phase with someone waiting is never skipped, and has a turn within one round as long as turns keep ending. They don't while nobody is held up, so a phase whose only waiting queues are also in the current phase may never get its turn.
+- Only one phase is served at a time, and none starts until its changeover and any clearing are over (`is_safe_switch`, `switches_as_advised`).
+- A changeover gets the time that you gave, and only as much more as clearing needs (`is_just_long_enough`).
+- A phase with someone waiting is never skipped, and has a turn within one round as long as turns keep ending (`skips_nobody`, `keeps_each_place`).
 
 **How long a turn lasts**
-- A turn always gets its minimum, counted from its start.
-- A turn rests just when nobody is held up. Its clock runs while anyone is, and starts from zero after each time that nobody was.
-- A turn with someone to serve in a queue that isn't stalled gets all of its planned time by that clock, unless it's hurried or that queue is lost.
-- `:keep` is only said within the planned time, and `:extend` only once that's over. So is `:out_of_time`, unless a lost queue's turn is cut short.
-- Once its clock has run for a whole planned cycle, a turn ends at the next `advance`.
-- If anyone is held up, a turn also ends at the next `advance` once it has had its minimum and its gap, and all its queues are empty or stalled. The reason is `:thinned_out` if they're all empty, and otherwise `:stalled`. Neither is given at any other time.
-- Only an arrival in a queue that isn't lost restarts the gap.
+- A turn rests just when nobody is held up, and its clock runs as described (`rests_when_it_can`, `keeps_the_clock`).
+- It always gets its minimum (`has_had_its_minimum`), and only ends before its planned time if it has thinned out, stalled, been cut short or been hurried (`is_true_reason`).
+- It's only extended once its planned time is over, and never with a lost queue or while it holds up an urgent one (`extends_only_past_the_plan`).
+- If it holds someone up, it ends at the first `advance` at which it has thinned out or stalled, or is due to be cut short or hurried. Its clock limits it to a planned cycle, or with a lost queue, to its planned time (`is_not_overdue`).
 
-**Stalled and lost queues**
-- The stall time counts from the turn's start, a departure, a recount that changes the count or ends a loss, or the first arrival after one of those, whichever is latest. So neither more arrivals nor reporting the same count again puts off a stall.
-- A lost queue's count is 1, and it never stalls. Its turn is never extended, and ends at the first `advance` once its clock has reached the planned time.
-- Unless it's hurried, that turn ends sooner just when the rule for cutting it short says so, going by the controller's record of each lost queue's assumed load and how long it has been served. Keeping that record is only tested.
-
-**Urgent queues**
-- Only `hurry` makes a queue urgent, and only the queue that it names. It changes no count, gap, stall or clock. If the queue is being served or is already urgent, it changes nothing but the time.
-- An urgent queue always has someone waiting. It stops being urgent just when a turn that serves it starts, or its count falls to 0.
-- A turn that holds up an urgent queue is never extended. Its `until` is the end of its minimum, and it ends at the first `advance` from then on.
-- A turn ends as `:hurried` only while it holds up an urgent queue, and never if it has thinned out or stalled.
+**Stalled, lost and urgent queues**
+- Only the moves above put off a stall (`times_each_standstill`).
+- Only `hurry` makes a queue urgent, and the mark goes just when it should (`marks_one_queue`, `keeps_each_mark`).
 
 **What the advice tells you**
-- An ending's `skipped` lists just the phases that are passed over, in order, and its `stalled` lists just the queues that are stalled then. Its `usage.planned`, `usage.length` and `usage.rested` are right for that turn.
-- Only a rest has no `until`. In a changeover, `until` is the changeover's end. In a turn it's never in the past, nor more than a planned cycle after the turn's clock started (or the turn, for `:start`).
+- An ending's `skipped` and `stalled` list the right phases and queues, and its usage has the right `planned`, `length` and `rested` (`skips_nobody`, `lists_the_stalled`, `describes_the_turn`).
+- `until` is the end of a changeover, or of the minimum while a queue is urgent. In any turn, it's neither in the past nor over a planned cycle away (`wakes_in_time`).
 
-**Plans** (a real turn can be shorter or longer than its plan)
-- Planned turns and changeovers add up exactly to the cycle, which is never over `longest_cycle`.
-- The first plan is for no load. A new one is made just when the order goes back around the list, from what `load` reports at that moment.
-- The cycle follows the formula above for those loads. Its 1.5 × changeovers is rounded down to a microsecond, and its result up. So a higher total load never gives a shorter cycle.
-- Each phase is planned its minimum, and at least its proportion of the rest, rounded down. A busier phase never gets less of that rest.
-- If the cycle is below `longest_cycle`, each phase's planned share of it is at least the load that it was planned from. At `longest_cycle` it can be less, even for a lost queue's assumed load.
-- A load changes only when a turn ends. That it measures the real traffic is only tested.
+**Plans**
+- A new plan is made from the loads just when the order goes back around the list (`replans_between_cycles`).
+- It follows the formula and the sharing above, and its turns and changeovers add up exactly to its cycle. More load never shortens the cycle, and below `longest_cycle`, each phase is planned at least its load ([planning.stet](planning.stet)).
 
 **Calls**
-- `Controller.new` accepts a layout just when all of these hold:
-  - It has a phase, and each phase has a queue.
-  - Each minimum and each stall time that's given is above zero, and no time is negative.
-  - Each `changeover_to` only names other phases.
-  - The minimums and changeovers fit in `longest_cycle`.
-- A report or an `advance` is refused just when one of these applies. It gives the error for the first, and changes nothing.
-  1. Its time is earlier than zero, or than that of an accepted call.
-  2. It names a queue that no phase has.
-  3. It's a `depart` or a `hurry` for an empty queue, or its count or percent is out of range.
-- Only a report changes a queue's count or whether it's lost, and only for the queue that it names. An arrival or a departure changes the count by one, or changes nothing but the time if the queue is lost. A recount sets the count and ends any loss.
-- A report never changes whose turn it is, a changeover under way or the plan.
-- `Controller.new`, `recount`, `lose`, `hurry` and `advance` never panic.
+- `Controller.new` accepts just the layouts that make sense and fit in `longest_cycle` (`is_workable` in [layout.stet](layout.stet)).
+- Any other call is refused just for an early time, an unknown queue, a number out of range, or a `depart` or `hurry` in an empty queue. It then changes nothing ([turns.stet](turns.stet)).
+- Only a report changes a count, and only that of the queue that it names (`changes_one_count`, `leaves_other_queues`). It never changes whose turn it is or the plan (`is_same_stage`, `is_same_plan`).
+- `Controller.new`, `recount`, `lose`, `hurry` and `advance` never panic. `arrive` or `depart` would if a queue's count of arrivals or departures passed 2^56 ([turns.stet](turns.stet)).
 
 ## What's only tested
-- How long an extension is, that a turn that's out of time keeps that reason while a queue is urgent, the exact `until` in a turn while none is, the time that a hurried turn leaves unused, that `stalled` has each queue once and in order, `usage.used`, `usage.needed`, the loads, including a lost queue's, and the record of whether it has caught up. [tests/model.tests](tests/model.tests) compares all of these with a slow model, on random layouts and reports.
-- That with no urgent queue, every answer is as it would be without `hurry`. The demo, and the cases and model runs that never call it, check exact answers.
-- That the examples above print what's shown, and carry on when a count is too low. [test/readme.sh](test/readme.sh) runs them.
-- `usage.saturation()`, who gets the microseconds that don't divide, that the opening changeover is no longer than it has to be, which `SetupError` a bad layout gets, and the errors' messages, with the queue or phase that they name.
-- How well it works. Simulated hours of work check that the plan follows a rush, that no backlog builds up at 90% load, and that an overloaded phase doesn't swamp a quiet one. [tests/loads.tests](tests/loads.tests) checks how fast a load follows a change in the work, whatever `longest_cycle` is. [tests/recovery.tests](tests/recovery.tests) checks that waits return to normal after a rush beside lost queues, whatever that limit is, and that those queues get their assumed shares. [tests/detectors.tests](tests/detectors.tests) checks real waits in a rush: missing 1% of departures takes the mean from about 12s to over 5 minutes, a stall time brings it back to about 18s, and recounts to about 13s. In [tests/buses.tests](tests/buses.tests), hurrying one road's buses on every tick takes their longest wait at a red light from 45s or more to 17s, and adds under a second to the cars' mean wait. [tests/jams.tests](tests/jams.tests) checks that hurrying as advised above doesn't jam the bridge, with up to 600 vehicles an hour each way and any share of buses, and that buses on one road still gain.
+[tests/model.tests](tests/model.tests) compares every answer with a slow model, on random layouts and reports. That covers the loads, `usage.used`, `usage.needed`, an extension's length, the exact `until`, that `:out_of_time` comes before `:hurried`, the order of `stalled`, and the record of whether a lost queue has caught up. Plain cases cover `usage.saturation()`, the opening changeover's exact length, who gets the odd microseconds, which `SetupError` is given and the errors' messages. [test/readme.sh](test/readme.sh) runs the examples above.
 
-One thing is checked at run time: `arrive` or `depart` would panic if a queue's count of arrivals or departures passed 2^56.
+How well it works is only tested too, on simulated hours of traffic in [tests/](tests). Plans follow a rush and recover from it, no backlog builds up at 90% load, lost queues get their shares, and hurrying as advised doesn't jam the bridge at up to 600 vehicles an hour each way. In one rush, missing 1% of departures takes the mean wait from about 12s to over 5 minutes. A stall time brings that back to about 18s, and recounts to about 13s. Hurrying one road's buses on every tick takes their longest wait at a red light from 45s or more to 17s, and adds under a second to the cars' mean wait.
