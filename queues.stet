@@ -107,13 +107,9 @@ inline fn Queue.depart(edit self, stall_time: Duration?, now: Duration) {
 }
 
 inline fn Queue.lose(edit self, load: Percent, stall_time: Duration?, now: Duration) {
-  if edit @loss is some(loss) {
-    loss.load = load
-  } else {
-    @run_meter(stall_time, now)
-    @waiting = 1
-    @loss = Loss { load, since: now }
-  }
+  @run_meter(stall_time, now)
+  @waiting = 1
+  @loss = Loss { load, since: now }
 }
 
 inline fn Queue.hurry(edit self) {
@@ -139,7 +135,7 @@ inline fn Queue.end_turn(edit self, began: Duration, now: Duration) {
 // How many queues are in each state that advice depends on, so that a call needn't look at each.
 type Totals { held_up: Int = 0, lost_in_turn: Int = 0, urgent: Int = 0 }
 
-// Every change to a queue has to be made through this, which keeps the totals right. It's inlined,
+// Any change to a queue that could affect the totals is made through this. It's inlined,
 // along with the changes and the reports that make them, since a report only takes nanoseconds.
 inline fn Totals.track(edit self, edit queue: Queue, change: fn(edit Queue)) {
   @add(queue, -1)
@@ -336,7 +332,11 @@ pub inline fn Queues.recount(edit self, name: Str, count: Int, now: Duration) fa
 pub inline fn Queues.lose(edit self, name: Str, percent: Int, now: Duration) fails ReportError {
   edit queue = @by_name.get(name) else fail :unknown_queue(name)
   load = Percent.of(percent) else fail :load_out_of_range(percent)
-  @totals.track(edit queue, changed => changed.lose(load, @stall_time, now))
+  if edit queue.loss is some(loss) {
+    loss.load = load
+  } else {
+    @totals.track(edit queue, changed => changed.lose(load, @stall_time, now))
+  }
 }
 
 pub inline fn Queues.hurry(edit self, name: Str) fails ReportError {
